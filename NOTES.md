@@ -1,0 +1,19 @@
+# Notes
+
+## Open questions about the spec
+- **What is left after a break?** The spec says where a lock breaks. Here it breaks straight after
+  the treatment, and the damaged segment is lost along with everything beyond it.
+- **What counts as a band?** The spec doesn't say. Here it's a stretch of hair set off by a visible
+  line, on the side of that line that has had more applications, and at least two. The studio says
+  how much contrast is visible. So a plain regrowth line after one dye isn't a band.
+- **Which chemistry?** The spec gives no formulas. Those in README.md are invented to behave as
+  colorists expect, and aren't measured from real hair.
+
+## Rules that must always hold
+1. A treatment changes only the hair that it touched.
+2. Hair that grows after a treatment starts untreated, and older hair carries its history outward.
+3. Cutting never alters the history or the color of what remains.
+4. A lock breaks at the segment nearest the root whose damage exceeds the limit, and never otherwise.
+5. Damage never heals, and stripped pigment never comes back, whatever is put over it.
+6. A forecast shows just what the same calendar would really do, and leaves the lock alone.
+7. A calendar that's refused changes nothing.
