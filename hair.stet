@@ -3,7 +3,8 @@
 
 must only panic explicitly
 
-import ./segment { Permille, Segment, untreated }
+import ./product { Permille }
+import ./segment { Segment, untreated }
 
 // These three ranges are far beyond any real head. They keep a mistaken number from growing a lock
 // that fills the caller's memory.
@@ -90,5 +91,8 @@ fn fresh_hair(nature: Nature, length: Size) -> List<Segment> {
 }
 
 spec fn is_untreated(hair: Segment, nature: Nature) -> Bool {
-  hair.eumelanin == nature.eumelanin * 1000 and hair.pheomelanin == nature.pheomelanin * 1000
+  hair.eumelanin == nature.eumelanin * 1000
+    and hair.pheomelanin == nature.pheomelanin * 1000
+    and hair.deposits.is_empty()
+    and hair.applications == 0
 }

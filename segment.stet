@@ -1,13 +1,17 @@
-// The state of one millimeter of hair.
+// The state of one millimeter of hair, and what each product does to it.
 
 must only panic explicitly
 
-// A share of something, in thousandths.
-pub type Permille = Int where 0 <= it <= 1000
+import ./product { Dye, Permille, Product }
 
-// How much of a pigment the hair holds, in millionths of the most that it can. That's finer than a
-// Permille so that rounding doesn't outweigh a slow fade.
-pub type Load = Int where 0 <= it <= 1_000_000
+pub const full_load = 1_000_000
+
+// How much of a pigment or a dye the hair holds, in millionths of the most that it can. That's
+// finer than a Permille so that rounding doesn't outweigh a slow fade.
+pub type Load = Int where 0 <= it <= full_load
+
+// What's left in the hair of one dye.
+pub data Deposit { dye: Dye, load: Load }
 
 // One millimeter of a lock, as it is today.
 pub data Segment {
@@ -15,8 +19,61 @@ pub data Segment {
   eumelanin: Load,
   // The natural red and yellow pigment.
   pheomelanin: Load,
+  // Each dye that has been put on it, once, in the order of their first use.
+  deposits: List<Deposit> = [],
+  // How many times it has been dyed or lightened.
+  applications: Size = 0,
 }
+
+// Red and yellow pigment outlasts brown, which is why dark hair lightens through orange.
+const pheomelanin_resistance = 500
 
 pub fn untreated(eumelanin: Permille, pheomelanin: Permille) -> Segment {
   Segment { eumelanin: eumelanin * 1000, pheomelanin: pheomelanin * 1000 }
+}
+
+pub fn Segment.receive(edit self, product: Product) {
+  // Pigment never comes back, and only a lightener takes it away.
+  claim @eumelanin <= old @eumelanin and @pheomelanin <= old @pheomelanin
+  claim if product.action is not :lighten {
+    @eumelanin == old @eumelanin and @pheomelanin == old @pheomelanin
+  }
+
+  match product.action {
+    :wash => @wash(product.strength)
+    :lighten => @lighten(product.strength)
+    :dye(dye) => @absorb(dye, product.strength)
+  }
+
+  if product.action is not :wash { @applications += 1 }
+}
+
+fn Segment.wash(edit self, strength: Permille) {
+  for edit deposit in @deposits {
+    deposit.load = reduced(deposit.load, strength, deposit.dye.fade)
+  }
+}
+
+fn Segment.lighten(edit self, strength: Permille) {
+  @eumelanin = reduced(@eumelanin, strength, 1000)
+  @pheomelanin = reduced(@pheomelanin, strength, 1000 - pheomelanin_resistance)
+  for edit deposit in @deposits {
+    deposit.load = reduced(deposit.load, strength, 1000 - deposit.dye.resistance)
+  }
+}
+
+// Each coat fills a share of the room that's left, so repeated coats build up ever more slowly.
+fn Segment.absorb(edit self, dye: Dye, strength: Permille) {
+  if edit @deposits.first_where(each => each.dye == dye) is some(deposit) {
+    deposit.load = full_load - reduced(full_load - deposit.load, strength, 1000)
+  } else {
+    @deposits.push(Deposit { dye, load: strength * 1000 })
+  }
+}
+
+// Returns what's left of a load, when a product at full strength would take `share` of it.
+fn reduced(load: Load, strength: Permille, share: Permille) -> Load {
+  claim result <= load
+
+  load * (1_000_000 - strength * share) / 1_000_000
 }

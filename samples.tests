@@ -1,0 +1,19 @@
+// The products that the tests share.
+
+import ./product { Color, Dye, Permille, Product }
+
+pub const permanent_black = Dye {
+  color: Color { red: 20, green: 18, blue: 22 },
+  fade: 2,
+  resistance: 600,
+}
+
+pub const direct_red = Dye {
+  color: Color { red: 220, green: 30, blue: 50 },
+  fade: 100,
+  resistance: 900,
+}
+
+pub fn shampoo(strength: Permille) -> Product { Product { action: :wash, strength } }
+pub fn bleach(strength: Permille) -> Product { Product { action: :lighten, strength } }
+pub fn tint(dye: Dye, strength: Permille) -> Product { Product { action: :dye(dye), strength } }
