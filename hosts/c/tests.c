@@ -23,7 +23,33 @@ static void test_growing_and_cutting(void) {
   hair_drop_Lock(&lock);
 }
 
+static void test_history(void) {
+  hair_Treatment red_roots = {
+    .product = {
+      .action = {.kind = hair_Action_dye, .dye = {.color = {220, 30, 50}, .fade = 100}},
+      .strength = 800,
+    },
+    .span = {0, 10},
+  };
+  hair_Lock lock;
+  hair_Lock_new(&brown, 100, &lock);
+  hair_Lock_treat(&lock, &red_roots);
+  hair_Lock_grow_until(&lock, 30);
+
+  hair_EntryList history = hair_Lock_history(&lock, 12);
+  EXPECT(history.size == 1 && history.data[0].day == 0);
+  EXPECT(history.data[0].product.action.dye.color.red == 220);
+  hair_drop_EntryList(&history);
+
+  hair_SegmentOrNone dyed = hair_Lock_segment(&lock, 12);
+  EXPECT(dyed.is_some && dyed.value.deposits.size == 1);
+  EXPECT(dyed.value.deposits.data[0].load == 800000);
+  hair_drop_SegmentOrNone(&dyed);
+  hair_drop_Lock(&lock);
+}
+
 int main(void) {
   test_growing_and_cutting();
+  test_history();
   puts("The C tests passed.");
 }
