@@ -26,6 +26,8 @@ pub data Nature {
   // Red and yellow pigment, which is slower to lighten.
   pheomelanin: Permille,
   growth: GrowthRate,
+  // The most damage that a segment can take without breaking.
+  damage_limit: Size,
 }
 
 // A span that ends here reaches the tip of any lock.
@@ -35,6 +37,18 @@ pub data Treatment { product: Product, span: Span }
 
 // One line of a segment's history.
 pub data Entry { day: Day, product: Product }
+
+// The place where a lock broke.
+pub data Breakage {
+  day: Day,
+  // The segment that gave way, which was lost with all beyond it. So this is also the length that
+  // was left.
+  at: Size,
+  // The millimeters that fell off.
+  lost: Size,
+  // The damage that the segment had reached.
+  damage: Int,
+}
 
 // A lock can't go back to a day that has passed.
 pub data PastDay { today: Day }
@@ -52,6 +66,9 @@ pub type Lock {
   // Each treatment is stored once, and not in every segment that it touched.
   records: List<Record> = [],
 }
+  claim every hair in @segments { hair.damage <= @nature.damage_limit }
+  claim every at, hair in @segments { hair.damage == total_harshness(@records, @place(at)) }
+  claim every method { @nature == old @nature }
   claim every record in @records { record.from >= @place(0) }
 
 // Makes an untreated lock, on day 0.
@@ -108,28 +125,109 @@ export fn Lock.grow_until(edit self, day: Day) fails PastDay {
   @today = day
 }
 
-// Gives a treatment today.
-export fn Lock.treat(edit self, treatment: Treatment) {
-  spec entry = Entry { day: old @today, product: treatment.product }
+// Gives a treatment today. If that breaks the lock, it returns where, and the lock now ends there.
+export fn Lock.treat(edit self, treatment: Treatment) -> Breakage? {
+  spec before = old self
+  spec entry = Entry { day: before.today, product: treatment.product }
 
-  claim @today == old @today and @length() == old @length()
+  claim @today == before.today
+
+  // It changes only what it touches.
   claim every at in 0..@length() {
-    if treatment.span.from <= at < treatment.span.to {
-      @history(at) == (old self).history(at) + [entry]
+    if touches(treatment, at) {
+      @history(at) == before.history(at) + [entry]
     } else {
-      @history(at) == (old self).history(at) and @segments[at] == (old @segments)[at]
+      @history(at) == before.history(at) and @segments[at] == before.segments[at]
     }
   }
 
-  for at in treatment.span.from..min(treatment.span.to, @length()) {
-    @segments[at].receive(treatment.product)
+  // Damage never heals, and pigment never comes back.
+  claim every at in 0..@length() {
+    @segments[at].damage == damage_after(before, treatment, at)
+      and @segments[at].eumelanin <= before.segments[at].eumelanin
+      and @segments[at].pheomelanin <= before.segments[at].pheomelanin
   }
 
-  @records.push(Record {
+  // It breaks at a segment that's over the limit. The type's claim says that none nearer the root
+  // is.
+  claim if result is some(broken) {
+    broken.at == @length() < before.length()
+      and broken.lost == before.length() - @length()
+      and broken.day == @today
+      and broken.damage == damage_after(before, treatment, broken.at)
+      and broken.damage > @nature.damage_limit
+  } else {
+    @length() == before.length()
+  }
+
+  record = Record {
     entry: Entry { day: @today, product: treatment.product },
     from: @place(treatment.span.from),
     to: @place(treatment.span.to),
-  })
+  }
+
+  // Hair that breaks off is gone, so only what's left has to be treated.
+  breakage = @find_breakage(treatment)
+  if breakage is some(broken) { @segments.truncate(broken.at) }
+
+  apply(edit @segments, treatment)
+  @records.push(record)
+
+  breakage
+}
+
+// No segment is over the limit beforehand, so only one that the treatment touches can break.
+fn Lock.find_breakage(self, treatment: Treatment) -> Breakage? {
+  claim every at in 0..(result?.at else @length()) {
+    damage_after(self, treatment, at) <= @nature.damage_limit
+  }
+
+  claim if result is some(broken) {
+    broken.at < @length()
+      and broken.lost == @length() - broken.at
+      and broken.day == @today
+      and broken.damage == damage_after(self, treatment, broken.at)
+      and broken.damage > @nature.damage_limit
+  }
+
+  for at in treatment.span.from..min(treatment.span.to, @length()) {
+    invariant every nearer in 0..min(at, @length()) {
+      damage_after(self, treatment, nearer) <= @nature.damage_limit
+    }
+
+    damage = @segments[at].damage + treatment.product.harshness
+    if damage > @nature.damage_limit {
+      return Breakage { day: @today, at, lost: @length() - at, damage }
+    }
+  }
+
+  none
+}
+
+fn apply(edit segments: [Segment], treatment: Treatment) {
+  proved require every at, hair in segments {
+    not touches(treatment, at) or hair.damage + treatment.product.harshness <= 1 << 56
+  }
+
+  claim every at, hair in segments {
+    if touches(treatment, at) {
+      has_received(hair, (old segments)[at], treatment.product)
+    } else {
+      hair == (old segments)[at]
+    }
+  }
+
+  for at in treatment.span.from..min(treatment.span.to, segments.size) {
+    invariant every other, hair in segments {
+      if treatment.span.from <= other < at {
+        has_received(hair, (old segments)[other], treatment.product)
+      } else {
+        hair == (old segments)[other]
+      }
+    }
+
+    segments[at].receive(treatment.product)
+  }
 }
 
 // Cuts the lock to `length` millimeters. One that's already that short is left alone.
@@ -159,4 +257,28 @@ spec fn is_untreated(hair: Segment, nature: Nature) -> Bool {
     and hair.pheomelanin == nature.pheomelanin * 1000
     and hair.deposits.is_empty()
     and hair.applications == 0
+    and hair.damage == 0
+}
+
+spec fn touches(treatment: Treatment, at: Int) -> Bool {
+  treatment.span.from <= at < treatment.span.to
+}
+
+spec fn damage_after(lock: Lock, treatment: Treatment, at: Int) -> Int {
+  (lock.segment(at)?.damage else 0)
+    + if touches(treatment, at) { treatment.product.harshness } else { 0 }
+}
+
+spec fn total_harshness(records: [Record], place: Int) -> Int {
+  claim if every record in records { place < record.from } { result == 0 }
+
+  last = records.last() else return 0
+  earlier = total_harshness(records[..records.size - 1], place)
+  if last.from <= place < last.to { earlier + last.entry.product.harshness } else { earlier }
+}
+
+spec fn has_received(after: Segment, before: Segment, product: Product) -> Bool {
+  after.damage == before.damage + product.harshness
+    and after.eumelanin <= before.eumelanin
+    and after.pheomelanin <= before.pheomelanin
 }

@@ -1,6 +1,6 @@
 import ./samples { bleach, direct_red, shampoo, tint }
 
-const brown = Nature { eumelanin: 500, pheomelanin: 400, growth: 400 }
+const brown = Nature { eumelanin: 500, pheomelanin: 400, growth: 400, damage_limit: 1000 }
 
 fn on(product: Product, from: Size = 0, to: Size = tip) -> Treatment {
   Treatment { product, span: Span { from, to } }
@@ -40,16 +40,16 @@ test "a cut only shortens, and a shaved lock grows back" {
 
 test "a treatment changes its span, from the first segment up to the last" {
   var lock = Lock.new(brown, 100)
-  lock.treat(on(bleach(500), 10, 20))
+  expect lock.treat(on(bleach(500), 10, 20)) is none
   expect lock.segment(each(10, 19))?.eumelanin == 250_000
   expect lock.segment(each(9, 20))?.eumelanin == 500_000
 }
 
 test "a segment's history moves outward with it" {
   var lock = Lock.new(brown, 100)
-  lock.treat(on(tint(direct_red, 800), 0, 10))
+  expect lock.treat(on(tint(direct_red, 800), 0, 10)) is none
   lock.grow_until(30)
-  lock.treat(on(shampoo(500), 5))
+  expect lock.treat(on(shampoo(500), 5)) is none
   expect lock.history(12)
     == [Entry { day: 0, product: tint(direct_red, 800) }, Entry { day: 30, product: shampoo(500) }]
   expect [4, 11, 21, 22].map(at => lock.treated_days(at)) == [[], [30], [0, 30], [30]]
@@ -58,7 +58,7 @@ test "a segment's history moves outward with it" {
 
 test "hair that grows back after a shave remembers nothing" {
   var lock = Lock.new(brown, 100)
-  lock.treat(on(bleach(500)))
+  expect lock.treat(on(bleach(500))) is none
   lock.cut(0)
   lock.grow_until(500)
   for at in 0..200 { expect lock.history(at).is_empty() }
@@ -66,9 +66,45 @@ test "hair that grows back after a shave remembers nothing" {
 
 test "a treatment of no hair leaves no trace, even once the lock is that long" {
   var lock = Lock.new(brown, 100)
-  lock.treat(each(on(bleach(500), 100), on(bleach(500), 50, 50), on(bleach(500), tip, tip)))
+  expect lock.treat(each(on(bleach(500), 100), on(bleach(500), 50, 50), on(bleach(500), tip, tip)))
+    is none
   lock.grow_until(500)
   for at in 0..300 {
     expect lock.history(at).is_empty() and lock.segment(at)?.applications == 0
   }
+}
+
+test "overlapping retouches break the lock where they overlap" {
+  var lock = Lock.new(brown, 300)
+  expect lock.treat(on(bleach(500))) is none
+  lock.grow_until(30)
+  expect lock.treat(on(bleach(500), 0, 20)) is none
+  lock.grow_until(60)
+
+  // The hair from 24 to 32 is in all three, and has 1200 of damage.
+  expect lock.treat(on(bleach(500), 0, 40)) == Breakage { day: 60, at: 24, lost: 300, damage: 1200 }
+  expect lock.length() == 24 and lock.segment(23)?.damage == 800
+}
+
+test "damage at the limit holds, and one more wash breaks it" {
+  var lock = Lock.new(Nature { ..brown, damage_limit: 400 }, 100)
+  expect lock.treat(on(bleach(500), 60, 70)) is none
+  expect lock.treat(on(shampoo(0))) == Breakage { day: 0, at: 60, lost: 40, damage: 401 }
+}
+
+test "of two weak places the one nearer the root breaks, even if the other is worse" {
+  var lock = Lock.new(Nature { ..brown, damage_limit: 500 }, 100)
+  for treatment in [on(bleach(1), 20, 21), on(bleach(1), 80, 90), on(shampoo(1), 80, 90)] {
+    expect lock.treat(treatment) is none
+  }
+
+  expect lock.treat(on(bleach(1)))?.at == 20
+}
+
+test "a lock can break at the root, and the largest harshness doesn't overflow" {
+  var lock = Lock.new(Nature { ..brown, damage_limit: 1 << 56 }, 100)
+  acid = on(Product { ..bleach(1000), harshness: 1 << 56 })
+  expect lock.treat(acid) is none
+  expect lock.treat(acid) == Breakage { day: 0, at: 0, lost: 100, damage: 1 << 57 }
+  expect lock.length() == 0
 }

@@ -23,4 +23,6 @@ pub data Product {
   // share of eumelanin that's stripped. For a wash, the share of each dye's `fade` that's taken
   // out.
   strength: Permille,
+  // The damage that it adds to each segment, in the same units as the lock's limit.
+  harshness: Size,
 }

@@ -14,6 +14,12 @@ pub const direct_red = Dye {
   resistance: 900,
 }
 
-pub fn shampoo(strength: Permille) -> Product { Product { action: :wash, strength } }
-pub fn bleach(strength: Permille) -> Product { Product { action: :lighten, strength } }
-pub fn tint(dye: Dye, strength: Permille) -> Product { Product { action: :dye(dye), strength } }
+pub fn shampoo(strength: Permille) -> Product { Product { action: :wash, strength, harshness: 1 } }
+
+pub fn bleach(strength: Permille) -> Product {
+  Product { action: :lighten, strength, harshness: 400 }
+}
+
+pub fn tint(dye: Dye, strength: Permille) -> Product {
+  Product { action: :dye(dye), strength, harshness: 50 }
+}

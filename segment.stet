@@ -23,6 +23,8 @@ pub data Segment {
   deposits: List<Deposit> = [],
   // How many times it has been dyed or lightened.
   applications: Size = 0,
+  // The total harshness of all that it has been through.
+  damage: Size = 0,
 }
 
 // Red and yellow pigment outlasts brown, which is why dark hair lightens through orange.
@@ -33,6 +35,10 @@ pub fn untreated(eumelanin: Permille, pheomelanin: Permille) -> Segment {
 }
 
 pub fn Segment.receive(edit self, product: Product) {
+  proved require @damage + product.harshness <= 1 << 56
+
+  claim @damage == old @damage + product.harshness
+
   // Pigment never comes back, and only a lightener takes it away.
   claim @eumelanin <= old @eumelanin and @pheomelanin <= old @pheomelanin
   claim if product.action is not :lighten {
@@ -45,6 +51,7 @@ pub fn Segment.receive(edit self, product: Product) {
     :dye(dye) => @absorb(dye, product.strength)
   }
 
+  @damage += product.harshness
   if product.action is not :wash { @applications += 1 }
 }
 

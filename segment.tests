@@ -1,3 +1,4 @@
+import ./product { Action }
 import ./samples { bleach, direct_red, permanent_black, shampoo, tint }
 
 fn brown_after(products: [Product]) -> Segment {
@@ -38,7 +39,8 @@ test "dyes and lighteners count as applications, and washes don't" {
   expect brown_after([tint(direct_red, 1), shampoo(1000), bleach(1)]).applications == 2
 }
 
-test "washing and lightening never add dye" (products: List<Product>, strength: Permille) {
+test "washing and lightening never add dye" (steps: List<(Action, Permille)>, strength: Permille) {
+  products = steps.map(step => Product { action: step.0, strength: step.1, harshness: 0 })
   before = brown_after(products).loads()
   after = brown_after(products + [each(shampoo(strength), bleach(strength))]).loads()
   expect after.size == before.size

@@ -11,7 +11,9 @@
     } \
   } while (0)
 
-static const hair_Nature brown = {.eumelanin = 500, .pheomelanin = 400, .growth = 400};
+static const hair_Nature brown = {
+  .eumelanin = 500, .pheomelanin = 400, .growth = 400, .damage_limit = 1000,
+};
 
 static void test_growing_and_cutting(void) {
   hair_Lock lock;
