@@ -3,8 +3,9 @@
 
 must only panic explicitly
 
-import ./product { Permille, Product }
+import ./product { Color, Permille, Product }
 import ./segment { Segment, untreated }
+import ./shade { color_of }
 import ./span { Span }
 
 // These three ranges are far beyond any real head. They keep a mistaken number from growing a lock
@@ -88,6 +89,14 @@ export fn Lock.length(self) -> Size { @segments.size }
 
 // Returns a copy of the segment `at` millimeters from the root, or none if there's no hair there.
 export fn Lock.segment(self, at: Int) -> Segment? { @segments.get(at) }
+
+// Returns the color of each millimeter, from the root to the tip.
+export fn Lock.colors(self) -> List<Color> {
+  claim result.size == @length()
+  claim every at, color in result { color == color_of(@segments[at]) }
+
+  @segments.map(color_of)
+}
 
 // Returns every treatment that has touched the segment `at` millimeters from the root, oldest
 // first. It's empty if there's no hair there.

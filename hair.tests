@@ -108,3 +108,12 @@ test "a lock can break at the root, and the largest harshness doesn't overflow" 
   expect lock.treat(acid) == Breakage { day: 0, at: 0, lost: 100, damage: 1 << 57 }
   expect lock.length() == 0
 }
+
+test "colors run from the root to the tip, and show regrowth" {
+  var lock = Lock.new(brown, 2)
+  natural = lock.colors()[0]
+  expect lock.treat(on(bleach(1000))) is none
+  lock.grow_until(3)
+  lifted = Color { red: 246, green: 208, blue: 153 }
+  expect lock.colors() == [natural, lifted, lifted]
+}
