@@ -1,6 +1,8 @@
 // Grows locks of hair through months of coloring, washing and cutting. A lock is a row of segments
 // that are each a millimeter long, and every position counts millimeters from the root.
 
+part calendar
+
 must only panic explicitly
 
 import ./product { Color, Permille, Product }

@@ -6,6 +6,10 @@ fn on(product: Product, from: Size = 0, to: Size = tip) -> Treatment {
   Treatment { product, span: Span { from, to } }
 }
 
+fn visit(day: Day, product: Product, from: Size = 0, to: Size = tip) -> Appointment {
+  Appointment { day, service: :treat(on(product, from, to)) }
+}
+
 fn Lock.treated_days(self, at: Int) -> List<Day> { @history(at).map(entry => entry.day) }
 
 test "a lock grows at its own rate" {
@@ -116,4 +120,39 @@ test "colors run from the root to the tip, and show regrowth" {
   lock.grow_until(3)
   lifted = Color { red: 246, green: 208, blue: 153 }
   expect lock.colors() == [natural, lifted, lifted]
+}
+
+test "a calendar grows, treats and cuts, and keeps one day's appointments in order" {
+  var lock = Lock.new(brown, 100)
+  breaks = lock.follow([
+    visit(30, bleach(500)),
+    visit(30, tint(direct_red, 1000), 0, 10),
+    Appointment { day: 30, service: :cut(50) },
+    Appointment { day: 60, service: :look },
+  ])
+
+  expect breaks.is_empty() and lock.day() == 60 and lock.length() == 62
+  expect lock.history(12).map(entry => entry.product) == [bleach(500), tint(direct_red, 1000)]
+}
+
+test "a calendar carries on after a break, and reports each one" {
+  var lock = Lock.new(brown, 100)
+  expect lock.follow([0, 30, 60, 90, 120].map(day => visit(day, bleach(500)))) == [
+    Breakage { day: 60, at: 24, lost: 100, damage: 1200 },
+    Breakage { day: 90, at: 24, lost: 12, damage: 1200 },
+    Breakage { day: 120, at: 24, lost: 12, damage: 1200 },
+  ]
+}
+
+test "a calendar that's out of order is refused whole" {
+  var lock = Lock.new(brown, 100)
+  lock.grow_until(10)
+  before = copy lock
+  expect lock.follow([visit(9, bleach(500))]) fails OutOfOrder { index: 0 }
+  expect lock.follow([10, 30, 29, 5].map(day => visit(day, bleach(500)))) fails OutOfOrder {
+    index: 2,
+  }
+
+  expect lock.follow([]).is_empty()
+  expect lock == before
 }

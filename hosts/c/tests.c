@@ -50,8 +50,36 @@ static void test_history(void) {
   hair_drop_Lock(&lock);
 }
 
+static void test_refusals(void) {
+  hair_Lock lock;
+  hair_Lock_new(&brown, 100, &lock);
+
+  hair_Appointment calendar[] = {
+    {.day = 30, .service = {.kind = hair_Service_cut, .cut = 10}},
+    {.day = 29, .service = {.kind = hair_Service_look}},
+  };
+  hair_AppointmentSlice both = {calendar, 2};
+  hair_BreakageListOrOutOfOrder followed = hair_Lock_follow(&lock, both);
+  EXPECT(followed.kind == hair_BreakageListOrOutOfOrder_failed && followed.failed.index == 1);
+
+  // A number that's out of range stops the call before it begins, wherever it is in the calendar.
+  hair_Treatment bad[] = {
+    {.product = {.action = {.kind = hair_Action_lighten}, .strength = 1001}, .span = {0, 10}},
+    {.product = {.action = {.kind = hair_Action_wash}, .harshness = -1}, .span = {0, 10}},
+    {.product = {.action = {.kind = hair_Action_wash}}, .span = {10, 9}},
+  };
+  for (int i = 0; i < 3; i++) {
+    calendar[1] = (hair_Appointment){30, {.kind = hair_Service_treat, .treat = bad[i]}};
+    EXPECT(hair_try_Lock_follow(NULL, &lock, both, &followed) != hair_RETURNED);
+  }
+
+  EXPECT(hair_Lock_day(&lock) == 0 && hair_Lock_length(&lock) == 100);
+  hair_drop_Lock(&lock);
+}
+
 int main(void) {
   test_growing_and_cutting();
   test_history();
+  test_refusals();
   puts("The C tests passed.");
 }
