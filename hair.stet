@@ -5,6 +5,7 @@ part calendar
 
 must only panic explicitly
 
+import ./bands { Band, Contrast, Sample, find_bands, marks_overlaps }
 import ./product { Color, Permille, Product }
 import ./segment { Segment, untreated }
 import ./shade { color_of }
@@ -98,6 +99,18 @@ export fn Lock.colors(self) -> List<Color> {
   claim every at, color in result { color == color_of(@segments[at]) }
 
   @segments.map(color_of)
+}
+
+// Returns the bands that show today, root first. A change of color between two segments is visible
+// if its contrast is more than `tolerance`.
+export fn Lock.bands(self, tolerance: Contrast) -> List<Band> {
+  claim marks_overlaps(result, @segments.map(sample_of), tolerance)
+
+  find_bands(@segments.map(sample_of), tolerance)
+}
+
+fn sample_of(hair: Segment) -> Sample {
+  Sample { color: color_of(hair), applications: hair.applications }
 }
 
 // Returns every treatment that has touched the segment `at` millimeters from the root, oldest

@@ -1,4 +1,5 @@
-import ./samples { bleach, direct_red, shampoo, tint }
+import ./product { Dye }
+import ./samples { bleach, direct_red, permanent_black, shampoo, tint }
 
 const brown = Nature { eumelanin: 500, pheomelanin: 400, growth: 400, damage_limit: 1000 }
 
@@ -155,4 +156,29 @@ test "a calendar that's out of order is refused whole" {
 
   expect lock.follow([]).is_empty()
   expect lock == before
+}
+
+fn Lock.band_spans(self) -> List<(Size, Size)> {
+  @bands(10).map(band => (band.span.from, band.span.to))
+}
+
+test "a retouch that overlaps leaves a band, and one that just meets the old color doesn't" {
+  overlap = each(0, 8)
+  var lock = Lock.new(brown, 100)
+  expect lock.follow([visit(0, bleach(500)), visit(30, bleach(500), 0, 12 + overlap)]).is_empty()
+  expect lock.band_spans() == if overlap == 0 { [] } else { [(12, 20)] }
+}
+
+test "a band that was dyed over comes back at the next lightening, years later" {
+  var lock = Lock.new(Nature { ..brown, damage_limit: 2000 }, 100)
+  expect lock.follow([
+    visit(0, bleach(600)),
+    visit(30, bleach(600), 0, 20),
+    visit(30, tint(Dye { ..permanent_black, resistance: 0 }, 1000)),
+  ]).is_empty()
+  expect lock.band_spans().is_empty()
+
+  // By now the overlap has grown 400 mm farther out, and the dyed hair begins at 400.
+  expect lock.follow([visit(1030, bleach(900), 400)]).is_empty()
+  expect lock.band_spans().has((412, 420))
 }

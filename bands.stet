@@ -1,0 +1,102 @@
+// Finds the bands that overlapping applications have left.
+
+must only panic explicitly
+
+import ./product { Color }
+import ./span { Span }
+
+// The largest difference between two colors in red, green or blue.
+pub type Contrast = Int where 0 <= it <= 255
+
+// What decides whether a segment is in a band.
+pub data Sample { color: Color, applications: Size }
+
+// A stretch of hair that runs from one visible line to the next, or to an end of the lock, and that
+// stands out because applications overlapped on it.
+pub data Band {
+  span: Span,
+  // How sharply it stands out, at the sharper of the edges that its overlap explains.
+  contrast: Contrast,
+}
+
+// Returns the bands, root first. A line is visible if its contrast is more than `tolerance`.
+pub fn find_bands(samples: [Sample], tolerance: Contrast) -> List<Band> {
+  claim marks_overlaps(result, samples, tolerance)
+
+  var bands = List<Band>(), from = 0
+  for at in 0..samples.size {
+    invariant 0 <= from <= at
+    invariant every band in bands { is_real(band, samples, tolerance) }
+    invariant at < samples.size or from == at
+    invariant every line in from + 1..at + 1 { not is_line(line, samples, tolerance) }
+    invariant from == 0 or from == samples.size or is_line(from, samples, tolerance)
+    invariant every line in 1..from { is_marked(line, bands, samples, tolerance) }
+    invariant is_marked(from, bands, samples, tolerance)
+      or overlap_contrast(samples[from], samples[from - 1]) > tolerance
+
+    is_last = at + 1 == samples.size
+    if not is_last and contrast_of(samples[at].color, samples[at + 1].color) <= tolerance {
+      continue
+    }
+
+    at_root = if from == 0 { 0 } else { overlap_contrast(samples[from], samples[from - 1]) }
+    at_tip = if is_last { 0 } else { overlap_contrast(samples[at], samples[at + 1]) }
+    contrast = max(at_root, at_tip)
+    if contrast > tolerance {
+      bands.push(Band { span: Span { from, to: at + 1 }, contrast })
+    }
+
+    from = at + 1
+  }
+
+  bands
+}
+
+// Returns how much a segment stands out from its neighbor, or 0 if an overlap on it isn't the
+// cause. A line is put down to the side that has had more applications, or to both if they're
+// level.
+fn overlap_contrast(inside: Sample, outside: Sample) -> Contrast {
+  is_cause = inside.applications >= max(2, outside.applications)
+  if is_cause { contrast_of(inside.color, outside.color) } else { 0 }
+}
+
+fn contrast_of(a: Color, b: Color) -> Contrast {
+  max(gap(a.red, b.red), max(gap(a.green, b.green), gap(a.blue, b.blue)))
+}
+
+fn gap(a: u8, b: u8) -> Contrast { (Int(a) - Int(b)).abs() }
+
+// No line that an overlap left goes unmarked, and no band is marked without such a line.
+pub spec fn marks_overlaps(bands: [Band], samples: [Sample], tolerance: Int) -> Bool {
+  (every line in 1..samples.size { is_marked(line, bands, samples, tolerance) })
+    and every band in bands { is_real(band, samples, tolerance) }
+}
+
+spec fn is_marked(line: Int, bands: [Band], samples: [Sample], tolerance: Int) -> Bool {
+  not is_overlap_line(line, samples, tolerance)
+    or any band in bands { band.span.from == line or band.span.to == line }
+}
+
+spec fn is_real(band: Band, samples: [Sample], tolerance: Int) -> Bool {
+  Span { from, to } = band.span
+  from < to <= samples.size
+    and (from == 0 or is_line(from, samples, tolerance))
+    and (to == samples.size or is_line(to, samples, tolerance))
+    and (is_overlap_line(from, samples, tolerance) or is_overlap_line(to, samples, tolerance))
+    and every inside in from + 1..to { not is_line(inside, samples, tolerance) }
+}
+
+spec fn is_overlap_line(line: Int, samples: [Sample], tolerance: Int) -> Bool {
+  is_line(line, samples, tolerance)
+    and (samples[line - 1].applications >= 2 or samples[line].applications >= 2)
+}
+
+// Whether the color visibly changes just before the segment at `line`.
+spec fn is_line(line: Int, samples: [Sample], tolerance: Int) -> Bool {
+  if not 0 < line < samples.size { return false }
+
+  (a, b) = (samples[line - 1].color, samples[line].color)
+  not (-tolerance <= a.red - b.red <= tolerance
+    and -tolerance <= a.green - b.green <= tolerance
+    and -tolerance <= a.blue - b.blue <= tolerance)
+}

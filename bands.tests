@@ -1,0 +1,31 @@
+// Takes each segment's shade of gray and its applications, and returns each band's ends and
+// contrast.
+fn bands_in(grays: [(u8, Size)]) -> List<(Size, Size, Contrast)> {
+  samples = grays.map(((level, applications)) => Sample {
+    color: Color { red: level, green: level, blue: level },
+    applications,
+  })
+
+  find_bands(samples, 10).map(band => (band.span.from, band.span.to, band.contrast))
+}
+
+test "a lock with no visible line has no bands" {
+  expect bands_in([]).is_empty() and bands_in([(50, 9)]).is_empty()
+  expect bands_in([(50, 1), (60, 5), (50, 2)]).is_empty()
+}
+
+test "a line with no overlap beside it isn't a band" {
+  expect bands_in([(50, 0), (200, 1), (90, 1)]).is_empty()
+}
+
+test "a band is on the side with more applications, and has its sharper edge's contrast" {
+  expect bands_in([(50, 2), (61, 3), (63, 3), (40, 2)]) == [(1, 3, 23)]
+}
+
+test "a band can reach the root or the tip" {
+  expect bands_in([(90, 2), (50, 1), (90, 2), (91, 2)]) == [(0, 1, 40), (2, 4, 40)]
+}
+
+test "a line between equal overlaps marks both sides" {
+  expect bands_in([(50, 2), (90, 2)]) == [(0, 1, 40), (1, 2, 40)]
+}
