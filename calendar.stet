@@ -1,4 +1,4 @@
-// Takes a lock through a calendar of appointments.
+// Takes a lock through a calendar of appointments, or shows what one would do.
 
 part of hair
 
@@ -9,6 +9,15 @@ pub data Appointment { day: Day, service: Service }
 
 // The appointment at this index is earlier than the one before it, or than the lock's own day.
 pub data OutOfOrder { index: Size }
+
+// What a calendar would leave, just after its last appointment.
+pub data Forecast {
+  // The color of each millimeter, from the root to the tip.
+  colors: List<Color>,
+  bands: List<Band>,
+  // Each break along the way. Its position is from where the root would be on its own day.
+  breaks: List<Breakage>,
+}
 
 // Keeps each appointment in turn, growing the lock in between, and returns the breaks in the order
 // that they happened. Appointments may share a day.
@@ -33,6 +42,17 @@ export fn Lock.follow(edit self, calendar: [Appointment]) -> List<Breakage> fail
   }
 
   breaks
+}
+
+// Returns what following the calendar would do, and leaves the lock as it is. `tolerance` is the
+// most contrast that doesn't show as a line.
+export fn Lock.forecast(self, calendar: [Appointment], tolerance: Contrast) -> Forecast
+    fails OutOfOrder {
+  claim succeeds == is_in_order(calendar, @today)
+
+  var trial = copy self
+  breaks = trial.follow(calendar)
+  Forecast { colors: trial.colors(), bands: trial.bands(tolerance), breaks }
 }
 
 fn check_order(calendar: [Appointment], today: Day) fails OutOfOrder {

@@ -182,3 +182,21 @@ test "a band that was dyed over comes back at the next lightening, years later" 
   expect lock.follow([visit(1030, bleach(900), 400)]).is_empty()
   expect lock.band_spans().has((412, 420))
 }
+
+test "a forecast warns of an overlap's band and of its break, and leaves the lock alone" {
+  var lock = Lock.new(brown, 100)
+  expect lock.follow([visit(0, bleach(500))]).is_empty()
+  before = copy lock
+  retouch = visit(30, bleach(500), 0, 20)
+
+  once = lock.forecast([retouch], 10)
+  expect once.colors.size == 112 and once.breaks.is_empty()
+  expect once.bands.map(band => band.span) == [Span { from: 12, to: 20 }]
+
+  twice = lock.forecast([retouch, retouch], 10)
+  expect twice.colors.size == 12 and twice.bands.is_empty()
+  expect twice.breaks == [Breakage { day: 30, at: 12, lost: 100, damage: 1200 }]
+
+  expect lock.forecast([retouch, visit(29, shampoo(1))], 10) fails OutOfOrder { index: 1 }
+  expect lock == before
+}

@@ -50,6 +50,30 @@ static void test_history(void) {
   hair_drop_Lock(&lock);
 }
 
+static hair_Appointment bleach(int64_t day, int64_t from, int64_t to) {
+  hair_Product product = {.action = {.kind = hair_Action_lighten}, .strength = 500, .harshness = 400};
+  return (hair_Appointment){day, {.kind = hair_Service_treat, .treat = {product, {from, to}}}};
+}
+
+static void test_forecast(void) {
+  hair_Lock lock;
+  hair_Lock_new(&brown, 100, &lock);
+
+  hair_Appointment plan[] = {bleach(0, 0, hair_tip), bleach(0, 60, 70), bleach(30, 0, 20), bleach(30, 50, 80)};
+  hair_ForecastOrOutOfOrder forecast = hair_Lock_forecast(&lock, (hair_AppointmentSlice){plan, 4}, 10);
+  EXPECT(forecast.kind == hair_ForecastOrOutOfOrder_ok);
+  EXPECT(forecast.ok.breaks.size == 1 && forecast.ok.breaks.data[0].at == 72);
+  EXPECT(forecast.ok.colors.size == 72);
+  EXPECT(forecast.ok.colors.data[12].red > forecast.ok.colors.data[11].red);
+  EXPECT(forecast.ok.bands.size == 2);
+  EXPECT(forecast.ok.bands.data[0].span.from == 12 && forecast.ok.bands.data[0].span.to == 20);
+  EXPECT(forecast.ok.bands.data[1].span.from == 50 && forecast.ok.bands.data[1].span.to == 72);
+  hair_drop_Forecast(&forecast.ok);
+
+  EXPECT(hair_Lock_day(&lock) == 0 && hair_Lock_length(&lock) == 100);
+  hair_drop_Lock(&lock);
+}
+
 static void test_refusals(void) {
   hair_Lock lock;
   hair_Lock_new(&brown, 100, &lock);
@@ -80,6 +104,7 @@ static void test_refusals(void) {
 int main(void) {
   test_growing_and_cutting();
   test_history();
+  test_forecast();
   test_refusals();
   puts("The C tests passed.");
 }
