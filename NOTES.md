@@ -5,7 +5,8 @@
   the treatment, and the damaged segment is lost along with everything beyond it.
 - **What counts as a band?** The spec doesn't say. Here it's a stretch of hair set off by a visible
   line, on the side of that line that has had more applications, and at least two. The studio says
-  how much contrast is visible. So a plain regrowth line after one dye isn't a band.
+  how much contrast is visible. A line against hair that was never dyed or lightened is just
+  regrowth, and marks nothing.
 - **Which chemistry?** The spec gives no formulas. Those in README.md are invented to behave as
   colorists expect, and aren't measured from real hair.
 

@@ -55,8 +55,9 @@ pub fn find_bands(samples: [Sample], tolerance: Contrast) -> List<Band> {
 // Returns how much a segment stands out from its neighbor, or 0 if an overlap on it isn't the
 // cause. A line is put down to the side that has had more applications, or to both if they're
 // level.
+// One against untreated hair is just regrowth, which every colored lock has.
 fn overlap_contrast(inside: Sample, outside: Sample) -> Contrast {
-  is_cause = inside.applications >= max(2, outside.applications)
+  is_cause = inside.applications >= max(2, outside.applications) and outside.applications > 0
   if is_cause { contrast_of(inside.color, outside.color) } else { 0 }
 }
 
@@ -88,6 +89,8 @@ spec fn is_real(band: Band, samples: [Sample], tolerance: Int) -> Bool {
 
 spec fn is_overlap_line(line: Int, samples: [Sample], tolerance: Int) -> Bool {
   is_line(line, samples, tolerance)
+    and samples[line - 1].applications >= 1
+    and samples[line].applications >= 1
     and (samples[line - 1].applications >= 2 or samples[line].applications >= 2)
 }
 

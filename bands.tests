@@ -29,3 +29,8 @@ test "a band can reach the root or the tip" {
 test "a line between equal overlaps marks both sides" {
   expect bands_in([(50, 2), (90, 2)]) == [(0, 1, 40), (1, 2, 40)]
 }
+
+test "regrowth isn't a band, however often the hair beyond it was treated" {
+  expect bands_in([(50, 0), (200, 3), (200, 3)]).is_empty()
+  expect bands_in([(50, 0), (200, 3), (150, 2)]) == [(1, 2, 50)]
+}
