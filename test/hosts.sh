@@ -13,3 +13,7 @@ compile() {
 
 compile tests
 dist/tests
+
+compile studio
+dist/studio dist/swatches.svg > dist/studio.txt
+diff hosts/c/studio.expected dist/studio.txt
