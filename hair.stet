@@ -144,8 +144,7 @@ export fn Lock.grow_until(edit self, day: Day) fails PastDay {
   if day < @today { fail PastDay { today: @today } }
 
   roots = fresh_hair(@nature, @grown_by(day) - @grown_by(@today))
-  older = replace(edit @segments, roots)
-  @segments.append(older)
+  @segments.replace_range(0, 0, roots)
   @today = day
 }
 
