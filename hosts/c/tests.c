@@ -1,15 +1,6 @@
 // Tests the library as a C program sees it.
-#include <stdio.h>
-#include <stdlib.h>
+#include "expect.h"
 #include "hair.h"
-
-#define EXPECT(condition) \
-  do { \
-    if (!(condition)) { \
-      fprintf(stderr, "%s:%d: failed: %s\n", __FILE__, __LINE__, #condition); \
-      exit(1); \
-    } \
-  } while (0)
 
 static const hair_Nature brown = {
   .eumelanin = 500, .pheomelanin = 400, .growth = 400, .damage_limit = 1000,

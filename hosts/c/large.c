@@ -1,0 +1,82 @@
+// Runs the longest lock that the ranges allow, and a studio's worth of ordinary ones, and times them.
+#include <time.h>
+#include "expect.h"
+#include "hair.h"
+
+enum { LAST_DAY = 36525 };
+
+static const hair_Product shampoo = {{.kind = hair_Action_wash}, .strength = 600, .harshness = 1};
+static const hair_Product bleach = {{.kind = hair_Action_lighten}, .strength = 800, .harshness = 380};
+static const hair_Product dye = {
+  {.kind = hair_Action_dye, .dye = {.color = {70, 26, 18}, .fade = 1, .resistance = 250}},
+  .strength = 600,
+  .harshness = 40,
+};
+
+static hair_Appointment calendar[2 * LAST_DAY];
+static size_t booked;
+
+static void book(int day, hair_Product product, int64_t to) {
+  calendar[booked++] = (hair_Appointment){day, {.kind = hair_Service_treat, .treat = {product, {0, to}}}};
+}
+
+static void report_time(const char *what, clock_t start) {
+  printf("%s took %.2f s.\n", what, (double)(clock() - start) / CLOCKS_PER_SEC);
+}
+
+// A century of the fastest growth. Each month has a wash, and a retouch that overlaps by 10 mm.
+static void test_longest_lock(void) {
+  clock_t start = clock();
+  booked = 0;
+  for (int day = 0; day <= LAST_DAY; day += 30) {
+    book(day, dye, day == 0 ? hair_tip : 310);
+    book(day, shampoo, hair_tip);
+  }
+  book(LAST_DAY, bleach, hair_tip);
+
+  hair_Nature nature = {.eumelanin = 900, .pheomelanin = 600, .growth = 10000, .damage_limit = 5000};
+  hair_Lock lock;
+  hair_Lock_new(&nature, 10000, &lock);
+  hair_BreakageListOrOutOfOrder breaks = hair_Lock_follow(&lock, (hair_AppointmentSlice){calendar, booked});
+  EXPECT(breaks.kind == hair_BreakageListOrOutOfOrder_ok && breaks.ok.size == 0);
+  hair_drop_BreakageList(&breaks.ok);
+
+  // The tip had the first dye, all 1218 washes and the bleach.
+  hair_EntryList history = hair_Lock_history(&lock, 375249);
+  EXPECT(history.size == 1220);
+  hair_drop_EntryList(&history);
+
+  // Each of the 1217 retouches left a band, and so did the edge of the newest dye.
+  hair_ForecastOrOutOfOrder today = hair_Lock_forecast(&lock, (hair_AppointmentSlice){calendar, 0}, 5);
+  EXPECT(today.kind == hair_ForecastOrOutOfOrder_ok);
+  EXPECT(today.ok.colors.size == 375250 && today.ok.bands.size == 1218);
+  hair_drop_Forecast(&today.ok);
+  hair_drop_Lock(&lock);
+  report_time("The longest lock", start);
+}
+
+// Three years of daily washes and six-weekly retouches, on each of 1000 locks.
+static void test_many_locks(void) {
+  clock_t start = clock();
+  booked = 0;
+  for (int day = 0; day <= 1095; day++) {
+    if (day % 42 == 0) book(day, dye, day == 0 ? hair_tip : 25);
+    book(day, shampoo, hair_tip);
+  }
+
+  hair_Nature nature = {.eumelanin = 900, .pheomelanin = 600, .growth = 400, .damage_limit = 5000};
+  for (int length = 0; length < 1000; length++) {
+    hair_Lock lock;
+    hair_Lock_new(&nature, length, &lock);
+    hair_ForecastOrOutOfOrder forecast = hair_Lock_forecast(&lock, (hair_AppointmentSlice){calendar, booked}, 10);
+    EXPECT(forecast.kind == hair_ForecastOrOutOfOrder_ok && (int)forecast.ok.colors.size == length + 438);
+    hair_drop_Forecast(&forecast.ok);
+    hair_drop_Lock(&lock);
+  }
+  report_time("A thousand ordinary locks", start);
+}
+
+int main(void) {
+  test_longest_lock();
+  test_many_locks();
+}
