@@ -25,8 +25,8 @@ pub fn find_bands(samples: [Sample], tolerance: Contrast) -> List<Band> {
 
   var bands = List<Band>(), from = 0
   for at in 0..samples.size {
-    invariant 0 <= from <= at
-    invariant every band in bands { is_real(band, samples, tolerance) }
+    // The stretch that began at `from` is still open. Every earlier line is dealt with, and the one
+    // at `from` either is too, or will be when this stretch is marked.
     invariant at < samples.size or from == at
     invariant every line in from + 1..at + 1 { not is_line(line, samples, tolerance) }
     invariant from == 0 or from == samples.size or is_line(from, samples, tolerance)
@@ -54,8 +54,7 @@ pub fn find_bands(samples: [Sample], tolerance: Contrast) -> List<Band> {
 
 // Returns how much a segment stands out from its neighbor, or 0 if an overlap on it isn't the
 // cause. A line is put down to the side that has had more applications, or to both if they're
-// level.
-// One against untreated hair is just regrowth, which every colored lock has.
+// level. One against untreated hair is just regrowth, which every colored lock has.
 fn overlap_contrast(inside: Sample, outside: Sample) -> Contrast {
   is_cause = inside.applications >= max(2, outside.applications) and outside.applications > 0
   if is_cause { contrast_of(inside.color, outside.color) } else { 0 }

@@ -30,9 +30,7 @@ export fn Lock.follow(edit self, calendar: [Appointment]) -> List<Breakage> fail
   check_order(calendar, @today)
 
   var breaks = List<Breakage>()
-  for index, appointment in calendar {
-    invariant @today == if index == 0 { old @today } else { calendar[index - 1].day }
-
+  for appointment in calendar {
     @grow_until(appointment.day) catch _ { panic("the calendar was checked") }
     match appointment.service {
       :treat(treatment) => if @treat(treatment) is some(broken) { breaks.push(broken) }

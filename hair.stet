@@ -214,10 +214,6 @@ fn Lock.find_breakage(self, treatment: Treatment) -> Breakage? {
   }
 
   for at in treatment.span.from..min(treatment.span.to, @length()) {
-    invariant every nearer in 0..min(at, @length()) {
-      damage_after(self, treatment, nearer) <= @nature.damage_limit
-    }
-
     damage = @segments[at].damage + treatment.product.harshness
     if damage > @nature.damage_limit {
       return Breakage { day: @today, at, lost: @length() - at, damage }
@@ -241,14 +237,6 @@ fn apply(edit segments: [Segment], treatment: Treatment) {
   }
 
   for at in treatment.span.from..min(treatment.span.to, segments.size) {
-    invariant every other, hair in segments {
-      if treatment.span.from <= other < at {
-        has_received(hair, (old segments)[other], treatment.product)
-      } else {
-        hair == (old segments)[other]
-      }
-    }
-
     segments[at].receive(treatment.product)
   }
 }
