@@ -18,3 +18,17 @@
 5. Damage never heals, and stripped pigment never comes back, whatever is put over it.
 6. A forecast shows just what the same calendar would really do, and leaves the lock alone.
 7. A calendar that's refused changes nothing.
+
+## Other rules
+- A lock lives for up to 36,525 days, starts at up to 10 m and grows up to 10 mm a day. The spec
+  gives no limits, and these keep a mistaken number from filling the caller's memory.
+- Growth appears a whole millimeter at a time. The rest waits under the scalp, where no treatment
+  reaches it.
+- A span includes its `from` and not its `to`. A span or a cut may go past the tip.
+- Appointments on the same day happen in the order given, and a calendar carries on after a break.
+- A forecast's colors and bands are those after its last appointment. Each break's position is from
+  the root on the day of that break.
+- Dye fades only by washing and lightening, and not by time alone. Damage doesn't affect color.
+- Two dyes are the same dye if their color, fade and resistance all match.
+- Washes are in a segment's history, but don't count as applications. A dye or a lightener counts
+  even at no strength.

@@ -1,4 +1,107 @@
 # Hair That Remembers
 
 A library for C programs that grows locks of hair through months of coloring, washing and cutting.
-SPEC.md describes it, and NOTES.md lists the rules that it has to keep.
+Each millimeter remembers what was put on it, so a band that's hidden under dark dye comes back at
+the next lightening. It returns the color along a lock, and forecasts where a calendar of
+treatments would leave bands or break the hair.
+
+## Try it
+
+    stet release hair.stet --lib c -o out
+    cc -O2 -iquote out hosts/c/studio.c out/hair_rt.c out/libhair.a -pthread -o out/studio
+    out/studio out/swatches.svg
+
+That prints a report on two invented clients, and draws their swatches with the root on the left. A
+blue bar marks a band, and a red line marks hair that broke off.
+
+## Call it
+
+Compile this in place of studio.c. It prints `a band from 12 to 20 mm`.
+
+```c
+#include <stdio.h>
+#include "hair.h"
+
+int main(void) {
+  hair_Nature brown = {.eumelanin = 500, .pheomelanin = 400, .growth = 400, .damage_limit = 1000};
+  hair_Product bleach = {.action = {.kind = hair_Action_lighten}, .strength = 500, .harshness = 400};
+  hair_Lock lock;
+  hair_Lock_new(&brown, 300, &lock);
+
+  // A month grows 12 mm of roots, so a retouch of 20 mm overlaps.
+  hair_Appointment plan[] = {
+    {.day = 0, .service = {.kind = hair_Service_treat, .treat = {bleach, {0, hair_tip}}}},
+    {.day = 30, .service = {.kind = hair_Service_treat, .treat = {bleach, {0, 20}}}},
+  };
+  hair_ForecastOrOutOfOrder forecast = hair_Lock_forecast(&lock, (hair_AppointmentSlice){plan, 2}, 10);
+  if (forecast.kind == hair_ForecastOrOutOfOrder_ok) {
+    for (size_t i = 0; i < forecast.ok.bands.size; i++) {
+      hair_Span span = forecast.ok.bands.data[i].span;
+      printf("a band from %d to %d mm\n", (int)span.from, (int)span.to);
+    }
+    hair_drop_Forecast(&forecast.ok);
+  } else {
+    printf("appointment %d is out of order\n", (int)forecast.failed.index);
+  }
+  hair_drop_Lock(&lock);
+}
+```
+
+| `hair_Lock_…` | What it does |
+|-|-|
+| `new` | Makes an untreated lock, on day 0 |
+| `grow_until`, `treat`, `cut` | Take one step. `treat` returns the break, if there was one |
+| `follow` | Keeps a whole calendar, and returns its breaks |
+| `forecast` | Returns the colors, bands and breaks that a calendar would leave, and changes nothing |
+| `colors`, `bands` | Show the lock as it is today |
+| `history`, `segment` | Give one millimeter's treatments, and its pigment, dyes and damage |
+| `day`, `length` | Give the lock's day and its length |
+
+out/hair.h describes every field and its range. Positions are millimeters from the root, growth is
+micrometers a day, and shares are thousandths. Free each result that holds a list with its
+`hair_drop_…` function. A lock that's being changed belongs to one thread.
+
+A number that's out of range aborts the process. To get a status instead, compile out/hair_try.c too
+and call the `hair_try_…` form, as hosts/c/tests.c does.
+
+## The chemistry
+
+It's invented, and is no guide to treating real hair.
+
+- A **dye** fills its `strength` of the room that's left for that dye, so coats build up.
+- A **wash** takes out `strength` times each dye's own `fade`.
+- A **lightener** strips its `strength` of the brown pigment, half that share of the red pigment,
+  and `strength` times what each dye's `resistance` lets through.
+- Every product adds its `harshness` to the damage of the hair that it touches.
+- Pigments and dyes filter the light together, so differences hardly show in dark hair.
+- A **line** shows where neighboring segments differ by more than your tolerance, out of 255, in red,
+  green or blue. About 10 works well. If both sides have been dyed or lightened, and one at least
+  twice, the side with more applications is a **band**, as far as the next line. A tie marks both.
+
+## What's proved
+
+- A treatment is added to the history of just the segments in its span. Any other segment is
+  unchanged, unless it falls off in a break.
+- New growth is untreated and has no history. Older hair moves outward with its own intact.
+- A cut changes nothing about the hair that remains, including its history.
+- A segment's damage is the total harshness of its treatments, and no treatment restores pigment.
+- A treatment breaks a lock exactly when it takes a segment over the limit, and at the one of those
+  that's nearest the root.
+- Given the segments' colors and counts of applications, every line that an overlap left is the edge
+  of a band, and every band has such an edge and no line inside it.
+- A forecast gives the colors, bands and breaks that following the same calendar does.
+- A calendar is refused only if its days are out of order, and then nothing changes.
+
+## What's only tested
+
+- The amounts of pigment and dye, the count of applications, and that `follow` does what each
+  appointment says. These are compared with a plain model, on generated calendars.
+- The colors, which side of a line is marked, and a band's contrast.
+- The C interface. test/hosts.sh runs the C tests and the studio under the sanitizers, and then the
+  longest lock that the ranges allow.
+
+The ranges of what C passes in are checked on every call.
+
+A treatment takes time in proportion to the hair that it touches and the dyes in that hair. Three
+years of daily washes take about 4 ms for an ordinary lock. The longest lock, of 375 m, takes about
+15 s for a century of monthly washes and retouches.
