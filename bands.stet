@@ -22,6 +22,8 @@ pub data Band {
 // Returns the bands, root first. A line is visible if its contrast is more than `tolerance`.
 pub fn find_bands(samples: [Sample], tolerance: Contrast) -> List<Band> {
   claim marks_overlaps(result, samples, tolerance)
+  claim marks_their_causes(result, samples, tolerance)
+  claim is_root_first(result)
 
   var bands = List<Band>(), from = 0
   for at in 0..samples.size {
@@ -33,6 +35,11 @@ pub fn find_bands(samples: [Sample], tolerance: Contrast) -> List<Band> {
     invariant every line in 1..from { is_marked(line, bands, samples, tolerance) }
     invariant is_marked(from, bands, samples, tolerance)
       or overlap_contrast(samples[from], samples[from - 1]) > tolerance
+    invariant every line in 1..from { is_begun(line, bands, samples, tolerance) }
+    invariant every line in 1..from + 1 { is_ended(line, bands, samples, tolerance) }
+    invariant every band in bands { has_its_contrast(band, samples, tolerance) }
+    invariant every band in bands { band.span.to <= from }
+    invariant is_root_first(bands)
 
     is_last = at + 1 == samples.size
     if not is_last and contrast_of(samples[at].color, samples[at + 1].color) <= tolerance {
@@ -70,6 +77,51 @@ fn gap(a: u8, b: u8) -> Contrast { (Int(a) - Int(b)).abs() }
 pub spec fn marks_overlaps(bands: [Band], samples: [Sample], tolerance: Int) -> Bool {
   (every line in 1..samples.size { is_marked(line, bands, samples, tolerance) })
     and every band in bands { is_real(band, samples, tolerance) }
+}
+
+// Each line has a band on the side that caused it, and a band is only ever on such a side.
+pub spec fn marks_their_causes(bands: [Band], samples: [Sample], tolerance: Int) -> Bool {
+  (every line in 1..samples.size { is_begun(line, bands, samples, tolerance) })
+    and (every line in 1..samples.size { is_ended(line, bands, samples, tolerance) })
+    and every band in bands { has_its_contrast(band, samples, tolerance) }
+}
+
+// Each band ends before the next begins, so no hair is marked twice.
+pub spec fn is_root_first(bands: [Band]) -> Bool {
+  every later in 0..bands.size {
+    every earlier in 0..later { bands[earlier].span.to <= bands[later].span.from }
+  }
+}
+
+spec fn is_begun(line: Int, bands: [Band], samples: [Sample], tolerance: Int) -> Bool {
+  not is_caused_by(line, line, samples, tolerance) or any band in bands { band.span.from == line }
+}
+
+spec fn is_ended(line: Int, bands: [Band], samples: [Sample], tolerance: Int) -> Bool {
+  not is_caused_by(line, line - 1, samples, tolerance) or any band in bands { band.span.to == line }
+}
+
+spec fn has_its_contrast(band: Band, samples: [Sample], tolerance: Int) -> Bool {
+  Span { from, to } = band.span
+  at_root = if is_caused_by(from, from, samples, tolerance) { sharpness(from, samples) } else { 0 }
+  at_tip = if is_caused_by(to, to - 1, samples, tolerance) { sharpness(to, samples) } else { 0 }
+  band.contrast == max(at_root, at_tip) and band.contrast > tolerance
+}
+
+// Whether an overlap left a line here, and the segment at `side` has had the most applications of
+// the two that meet at it.
+spec fn is_caused_by(line: Int, side: Int, samples: [Sample], tolerance: Int) -> Bool {
+  is_overlap_line(line, samples, tolerance)
+    and samples.get(side)?.applications
+      == max(samples[line - 1].applications, samples[line].applications)
+}
+
+spec fn sharpness(line: Int, samples: [Sample]) -> Int {
+  if not 0 < line < samples.size { return 0 }
+
+  (a, b) = (samples[line - 1].color, samples[line].color)
+  (red, green, blue) = (Int(a.red) - b.red, Int(a.green) - b.green, Int(a.blue) - b.blue)
+  max(red.abs(), max(green.abs(), blue.abs()))
 }
 
 spec fn is_marked(line: Int, bands: [Band], samples: [Sample], tolerance: Int) -> Bool {

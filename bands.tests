@@ -34,3 +34,20 @@ test "regrowth isn't a band, however often the hair beyond it was treated" {
   expect bands_in([(50, 0), (200, 3), (200, 3)]).is_empty()
   expect bands_in([(50, 0), (200, 3), (150, 2)]) == [(1, 2, 50)]
 }
+
+test "the sharper edge gives the contrast, whichever end it's at" {
+  expect bands_in([(10, 1), (90, 2), (70, 1)]) == [(1, 2, 80)]
+  expect bands_in([(70, 1), (90, 2), (10, 1)]) == [(1, 2, 80)]
+}
+
+test "an edge that the band didn't cause doesn't give its contrast" {
+  expect bands_in([(10, 3), (90, 2), (70, 1)]) == [(0, 1, 80), (1, 2, 20)]
+  expect bands_in([(70, 1), (90, 2), (10, 3)]) == [(1, 2, 20), (2, 3, 80)]
+}
+
+test "many bands come root first, once each" {
+  stripes =
+    List.filled_by(100, at => if at % 2 == 0 { (u8(50), Size(40)) } else { (u8(90), Size(41)) })
+  expect bands_in(stripes)
+    == List.filled_by(50, n => (Size(2 * n + 1), Size(2 * n + 2), Contrast(40)))
+}

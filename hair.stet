@@ -5,7 +5,9 @@ part calendar
 
 must only panic explicitly
 
-import ./bands { Band, Contrast, Sample, find_bands, marks_overlaps }
+import ./bands {
+  Band, Contrast, Sample, find_bands, is_root_first, marks_overlaps, marks_their_causes,
+}
 import ./product { Color, Permille, Product }
 import ./segment { Segment, untreated }
 import ./shade { color_of }
@@ -104,7 +106,13 @@ export fn Lock.colors(self) -> List<Color> {
 // Returns the bands that show today, root first. A change of color between two segments is visible
 // if its contrast is more than `tolerance`.
 export fn Lock.bands(self, tolerance: Contrast) -> List<Band> {
-  claim marks_overlaps(result, @segments.map(sample_of), tolerance)
+  // This doesn't call `sample_of`, so that a slip there can't change the claims too.
+  spec shown =
+    @segments.map(hair => Sample { color: color_of(hair), applications: hair.applications })
+
+  claim marks_overlaps(result, shown, tolerance)
+  claim marks_their_causes(result, shown, tolerance)
+  claim is_root_first(result)
 
   find_bands(@segments.map(sample_of), tolerance)
 }
