@@ -9,7 +9,7 @@ import ./bands {
   Band, Contrast, Sample, find_bands, is_root_first, marks_overlaps, marks_their_causes,
 }
 import ./product { Color, Permille, Product }
-import ./segment { Segment, untreated }
+import ./segment { Segment, has_received, untreated }
 import ./shade { color_of }
 import ./span { Span }
 
@@ -167,6 +167,7 @@ export fn Lock.treat(edit self, treatment: Treatment) -> Breakage? {
   claim every at in 0..@length() {
     if touches(treatment, at) {
       @history(at) == before.history(at) + [entry]
+        and has_received(@segments[at], before.segments[at], treatment.product)
     } else {
       @history(at) == before.history(at) and @segments[at] == before.segments[at]
     }
@@ -239,6 +240,8 @@ fn apply(edit segments: [Segment], treatment: Treatment) {
   claim every at, hair in segments {
     if touches(treatment, at) {
       has_received(hair, (old segments)[at], treatment.product)
+        and hair.eumelanin <= (old segments)[at].eumelanin
+        and hair.pheomelanin <= (old segments)[at].pheomelanin
     } else {
       hair == (old segments)[at]
     }
@@ -294,10 +297,4 @@ spec fn total_harshness(records: [Record], place: Int) -> Int {
   last = records.last() else return 0
   earlier = total_harshness(records[..records.size - 1], place)
   if last.from <= place < last.to { earlier + last.entry.product.harshness } else { earlier }
-}
-
-spec fn has_received(after: Segment, before: Segment, product: Product) -> Bool {
-  after.damage == before.damage + product.harshness
-    and after.eumelanin <= before.eumelanin
-    and after.pheomelanin <= before.pheomelanin
 }

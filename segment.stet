@@ -37,7 +37,7 @@ pub fn untreated(eumelanin: Permille, pheomelanin: Permille) -> Segment {
 pub fn Segment.receive(edit self, product: Product) {
   proved require @damage + product.harshness <= 1 << 56
 
-  claim @damage == old @damage + product.harshness
+  claim has_received(self, old self, product)
 
   // Pigment never comes back, and only a lightener takes it away.
   claim @eumelanin <= old @eumelanin and @pheomelanin <= old @pheomelanin
@@ -83,4 +83,44 @@ fn reduced(load: Load, strength: Permille, share: Permille) -> Load {
   claim result <= load
 
   load * (1_000_000 - strength * share) / 1_000_000
+}
+
+// Whether `after` is just what the chemistry in README.md makes of `before`.
+pub spec fn has_received(after: Segment, before: Segment, product: Product) -> Bool {
+  after.eumelanin == eumelanin_after(before.eumelanin, product)
+    and after.pheomelanin == pheomelanin_after(before.pheomelanin, product)
+    and dyes_in(after.deposits) == dyes_after(dyes_in(before.deposits), product)
+    and (every dye: Dye {
+      load_of(after.deposits, dye) == load_after(load_of(before.deposits, dye), dye, product)
+    })
+    and after.applications == before.applications + (if product.action is :wash { 0 } else { 1 })
+    and after.damage == before.damage + product.harshness
+}
+
+pub spec fn eumelanin_after(load: Int, product: Product) -> Int {
+  if product.action is :lighten { load * (1000 - product.strength) / 1000 } else { load }
+}
+
+pub spec fn pheomelanin_after(load: Int, product: Product) -> Int {
+  if product.action is :lighten { load * (2000 - product.strength) / 2000 } else { load }
+}
+
+pub spec fn dyes_after(dyes: [Dye], product: Product) -> [Dye] {
+  if product.action is :dye(used) and not dyes.has(used) { dyes + [used] } else { dyes }
+}
+
+// What a product makes of one dye's load. No other dye in the hair has any say in it.
+pub spec fn load_after(load: Int, dye: Dye, product: Product) -> Int {
+  match product.action {
+    :wash => load * (1_000_000 - product.strength * dye.fade) / 1_000_000
+    :lighten => load * (1_000_000 - product.strength * (1000 - dye.resistance)) / 1_000_000
+    :dye(used) if used == dye => 1_000_000 - (1_000_000 - load) * (1000 - product.strength) / 1000
+    :dye(_) => load
+  }
+}
+
+pub spec fn dyes_in(deposits: [Deposit]) -> [Dye] { deposits.map(deposit => deposit.dye) }
+
+pub spec fn load_of(deposits: [Deposit], dye: Dye) -> Int {
+  deposits.first_where(deposit => deposit.dye == dye)?.load else 0
 }

@@ -1,4 +1,4 @@
-import ./product { Action }
+import ./product { Action, Color }
 import ./samples { bleach, direct_red, permanent_black, shampoo, tint }
 
 fn brown_after(products: [Product]) -> Segment {
@@ -16,6 +16,17 @@ test "coats of one dye build up ever more slowly" {
   expect brown_after([coat]).loads() == [600_000]
   expect brown_after([coat, coat]).loads() == [840_000]
   expect brown_after([coat, coat, coat]).loads() == [936_000]
+}
+
+test "dyes that differ in anything are kept apart" {
+  twin = each(
+    Dye { ..direct_red, fade: 101 },
+    Dye { ..direct_red, resistance: 901 },
+    Dye { ..direct_red, color: Color { ..direct_red.color, blue: 51 } },
+  )
+
+  expect brown_after([tint(direct_red, 600), tint(twin, 300), tint(twin, 500)]).deposits
+    == [Deposit { dye: direct_red, load: 600_000 }, Deposit { dye: twin, load: 650_000 }]
 }
 
 test "each dye fades at its own rate" {
