@@ -8,6 +8,7 @@ must only panic explicitly
 import ./bands {
   Band, Contrast, Sample, find_bands, is_root_first, marks_overlaps, marks_their_causes,
 }
+import ./memory { is_result_of }
 import ./product { Color, Permille, Product }
 import ./segment { Segment, has_received, untreated }
 import ./shade { color_of }
@@ -74,6 +75,10 @@ pub type Lock {
 }
   claim every hair in @segments { hair.damage <= @nature.damage_limit }
   claim every at, hair in @segments { hair.damage == total_harshness(@records, @place(at)) }
+  // Each segment is just what its history makes it.
+  claim every at, hair in @segments {
+    is_result_of(hair, products_at(@records, @place(at)), @nature.eumelanin, @nature.pheomelanin)
+  }
   claim every method { @nature == old @nature }
   claim every record in @records { record.from >= @place(0) }
 
@@ -124,6 +129,13 @@ fn sample_of(hair: Segment) -> Sample {
 // Returns every treatment that has touched the segment `at` millimeters from the root, oldest
 // first. It's empty if there's no hair there.
 export fn Lock.history(self, at: Int) -> List<Entry> {
+  // It accounts for all of the segment's pigment, dyes, applications and damage.
+  claim if @segment(at) is some(hair) {
+    is_result_of(hair, result.map(entry => entry.product), @nature.eumelanin, @nature.pheomelanin)
+  } else {
+    result.is_empty()
+  }
+
   if not 0 <= at < @length() { return [] }
 
   entries_at(@records, @place(at))
@@ -289,6 +301,10 @@ spec fn touches(treatment: Treatment, at: Int) -> Bool {
 spec fn damage_after(lock: Lock, treatment: Treatment, at: Int) -> Int {
   (lock.segment(at)?.damage else 0)
     + if touches(treatment, at) { treatment.product.harshness } else { 0 }
+}
+
+spec fn products_at(records: [Record], place: Int) -> [Product] {
+  records.filter(record => record.from <= place < record.to).map(record => record.entry.product)
 }
 
 spec fn total_harshness(records: [Record], place: Int) -> Int {

@@ -1,0 +1,41 @@
+// Says what a segment has to be, given nothing but its history. Only the claims use this.
+
+import ./product { Dye, Permille, Product }
+import ./segment {
+  Segment, dyes_after, dyes_in, eumelanin_after, load_after, load_of, pheomelanin_after,
+}
+
+// Whether `hair` is just what these products, oldest first, make of this natural pigment.
+pub spec fn is_result_of(
+  hair: Segment,
+  past: [Product],
+  eumelanin: Permille,
+  pheomelanin: Permille,
+) -> Bool {
+  hair.eumelanin == eumelanin_left(eumelanin * 1000, past)
+    and hair.pheomelanin == pheomelanin_left(pheomelanin * 1000, past)
+    and dyes_in(hair.deposits) == dyes_used(past)
+    and (every dye: Dye { load_of(hair.deposits, dye) == load_left(dye, past) })
+    and hair.applications == past.count(product => product.action is not :wash)
+    and hair.damage == past.sum(product => product.harshness)
+}
+
+spec fn eumelanin_left(natural: Int, past: [Product]) -> Int {
+  last = past.last() else return natural
+  eumelanin_after(eumelanin_left(natural, past[..past.size - 1]), last)
+}
+
+spec fn pheomelanin_left(natural: Int, past: [Product]) -> Int {
+  last = past.last() else return natural
+  pheomelanin_after(pheomelanin_left(natural, past[..past.size - 1]), last)
+}
+
+spec fn dyes_used(past: [Product]) -> [Dye] {
+  last = past.last() else return []
+  dyes_after(dyes_used(past[..past.size - 1]), last)
+}
+
+spec fn load_left(dye: Dye, past: [Product]) -> Int {
+  last = past.last() else return 0
+  load_after(load_left(dye, past[..past.size - 1]), dye, last)
+}
