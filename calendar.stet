@@ -25,12 +25,17 @@ export fn Lock.follow(edit self, calendar: [Appointment]) -> List<Breakage> fail
   claim succeeds == is_in_order(calendar, old @today)
   claim if fails { identical(self, old self) }
   claim if succeeds { @today == (calendar.last()?.day else old @today) }
+  claim if succeeds { has_outcome(self, result, outcome_of(old self, calendar)) }
 
   // A failure doesn't undo edits, so the whole calendar is checked first.
   check_order(calendar, @today)
 
   var breaks = List<Breakage>()
-  for appointment in calendar {
+  for index, appointment in calendar {
+    invariant @nature == old @nature
+    invariant @today == if index == 0 { old @today } else { calendar[index - 1].day }
+    invariant has_outcome(self, breaks, outcome_of(old self, calendar[..index]))
+
     @grow_until(appointment.day) catch _ { panic("the calendar was checked") }
     match appointment.service {
       :treat(treatment) => if @treat(treatment) is some(broken) { breaks.push(broken) }
@@ -65,4 +70,68 @@ fn check_order(calendar: [Appointment], today: Day) fails OutOfOrder {
 spec fn is_in_order(calendar: [Appointment], today: Day) -> Bool {
   (calendar.is_empty() or today <= calendar[0].day)
     and every index in 1..calendar.size { calendar[index - 1].day <= calendar[index].day }
+}
+
+// What a calendar leaves. It needs no segments, since a Lock's claims work them out from `records`.
+spec data Outcome { today: Int, length: Int, records: List<Record>, losses: List<Loss> }
+
+spec data Loss { day: Int, at: Int, lost: Int, damage: Int }
+
+spec fn has_outcome(lock: Lock, breaks: [Breakage], outcome: Outcome) -> Bool {
+  lock.today == outcome.today
+    and lock.segments.size == outcome.length
+    and lock.records == outcome.records
+    and breaks.map(each => Loss {
+      day: each.day,
+      at: each.at,
+      lost: each.lost,
+      damage: each.damage,
+    }) == outcome.losses
+}
+
+spec fn outcome_of(lock: Lock, calendar: [Appointment]) -> Outcome {
+  last = calendar.last() else return Outcome {
+    today: lock.today,
+    length: lock.segments.size,
+    records: lock.records,
+    losses: [],
+  }
+
+  after_appointment(outcome_of(lock, calendar[..calendar.size - 1]), last, lock.nature)
+}
+
+spec fn after_appointment(before: Outcome, appointment: Appointment, nature: Nature) -> Outcome {
+  day = appointment.day
+  grown = day * nature.growth / 1000
+  length = before.length + grown - before.today * nature.growth / 1000
+  match appointment.service {
+    :look => Outcome { ..before, today: day, length }
+    :cut(kept) => Outcome { ..before, today: day, length: min(length, kept) }
+    :treat(Treatment { product, span }) => {
+      record = Record {
+        entry: Entry { day, product },
+        from: span.from - grown,
+        to: span.to - grown,
+      }
+
+      records = before.records + [record]
+      at = first_weak(records, grown, length, nature.damage_limit)
+      loss = Loss { day, at, lost: length - at, damage: total_harshness(records, at - grown) }
+      Outcome {
+        today: day,
+        length: at,
+        records,
+        losses: before.losses + if at < length { [loss] } else { [] },
+      }
+    }
+  }
+}
+
+// The position nearest the root whose damage is over the limit, or else `length`.
+spec fn first_weak(records: [Record], grown: Int, length: Int, limit: Int) -> Int {
+  claim if length >= 0 { 0 <= result <= length }
+  claim every at in 0..result { total_harshness(records, at - grown) <= limit }
+  claim if result < length { total_harshness(records, result - grown) > limit }
+
+  range_list(0, length).find_where(at => total_harshness(records, at - grown) > limit) else length
 }

@@ -204,6 +204,12 @@ export fn Lock.treat(edit self, treatment: Treatment) -> Breakage? {
     @length() == before.length()
   }
 
+  // The same, in the terms that a calendar's outcome uses.
+  claim @length() == first_weak(@records, @grown_by(@today), before.length(), @nature.damage_limit)
+  claim if result is some(broken) {
+    broken.damage == total_harshness(@records, @place(broken.at))
+  }
+
   record = Record {
     entry: Entry { day: @today, product: treatment.product },
     from: @place(treatment.span.from),
@@ -216,6 +222,11 @@ export fn Lock.treat(edit self, treatment: Treatment) -> Breakage? {
 
   apply(edit @segments, treatment)
   @records.push(record)
+
+  prove every at in 0..before.length() {
+    total_harshness(@records, at - @today * @nature.growth / 1000)
+      == damage_after(before, treatment, at)
+  }
 
   breakage
 }
