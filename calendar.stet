@@ -23,7 +23,9 @@ pub data Forecast {
 // that they happened. Appointments may share a day.
 export fn Lock.follow(edit self, calendar: [Appointment]) -> List<Breakage> fails OutOfOrder {
   claim succeeds == is_in_order(calendar, old @today)
+  claim if fails OutOfOrder { index } { is_first_out_of_order(index, calendar, old @today) }
   claim if fails { identical(self, old self) }
+  claim @nature == old @nature
   claim if succeeds { @today == (calendar.last()?.day else old @today) }
   claim if succeeds { has_outcome(self, result, outcome_of(old self, calendar)) }
 
@@ -35,6 +37,9 @@ export fn Lock.follow(edit self, calendar: [Appointment]) -> List<Breakage> fail
     invariant @nature == old @nature
     invariant @today == if index == 0 { old @today } else { calendar[index - 1].day }
     invariant has_outcome(self, breaks, outcome_of(old self, calendar[..index]))
+
+    // So the panic can't happen.
+    prove @today <= appointment.day
 
     @grow_until(appointment.day) catch _ { panic("the calendar was checked") }
     match appointment.service {
@@ -52,6 +57,7 @@ export fn Lock.follow(edit self, calendar: [Appointment]) -> List<Breakage> fail
 export fn Lock.forecast(self, calendar: [Appointment], tolerance: Contrast) -> Forecast
     fails OutOfOrder {
   claim succeeds == is_in_order(calendar, @today)
+  claim if fails OutOfOrder { index } { is_first_out_of_order(index, calendar, @today) }
 
   var trial = copy self
   breaks = trial.follow(calendar)
@@ -60,6 +66,7 @@ export fn Lock.forecast(self, calendar: [Appointment], tolerance: Contrast) -> F
 
 fn check_order(calendar: [Appointment], today: Day) fails OutOfOrder {
   claim succeeds == is_in_order(calendar, today)
+  claim if fails OutOfOrder { index } { is_first_out_of_order(index, calendar, today) }
 
   for index, appointment in calendar {
     earliest = if index == 0 { today } else { calendar[index - 1].day }
@@ -70,6 +77,12 @@ fn check_order(calendar: [Appointment], today: Day) fails OutOfOrder {
 spec fn is_in_order(calendar: [Appointment], today: Day) -> Bool {
   (calendar.is_empty() or today <= calendar[0].day)
     and every index in 1..calendar.size { calendar[index - 1].day <= calendar[index].day }
+}
+
+spec fn is_first_out_of_order(index: Int, calendar: [Appointment], today: Day) -> Bool {
+  0 <= index < calendar.size
+    and is_in_order(calendar[..index], today)
+    and not is_in_order(calendar[..index + 1], today)
 }
 
 // What a calendar leaves. It needs no segments, since a Lock's claims work them out from `records`.

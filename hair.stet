@@ -79,6 +79,7 @@ pub type Lock {
   claim every at, hair in @segments {
     is_result_of(hair, products_at(@records, @place(at)), @nature.eumelanin, @nature.pheomelanin)
   }
+  // `stet prove` proves this, but hair.h lists it as not proved. So each method says it too.
   claim every method { @nature == old @nature }
   claim every record in @records { record.from >= @place(0) }
 
@@ -145,9 +146,14 @@ export fn Lock.history(self, at: Int) -> List<Entry> {
 export fn Lock.grow_until(edit self, day: Day) fails PastDay {
   spec added = day * (old @nature.growth) / 1000 - old (@today * @nature.growth / 1000)
 
+  claim @nature == old @nature
   claim fails == (day < old @today)
+  claim if fails PastDay { today } { today == @today }
   claim if fails { identical(self, old self) }
-  claim if succeeds { @today == day and @length() == old @length() + added }
+  claim if succeeds {
+    @today == day and @day() == day and @length() == old @length() + added
+  }
+
   claim if succeeds {
     every at in 0..added { is_untreated(@segments[at], @nature) }
   }
@@ -173,7 +179,7 @@ export fn Lock.treat(edit self, treatment: Treatment) -> Breakage? {
   spec before = old self
   spec entry = Entry { day: before.today, product: treatment.product }
 
-  claim @today == before.today
+  claim @today == before.today and @nature == before.nature
 
   // It changes only what it touches.
   claim every at in 0..@length() {
@@ -279,7 +285,7 @@ fn apply(edit segments: [Segment], treatment: Treatment) {
 export fn Lock.cut(edit self, length: Size) {
   claim @segments == (old @segments)[..min(length, old @length())]
   claim every at in 0..@length() { @history(at) == (old self).history(at) }
-  claim @today == old @today
+  claim @today == old @today and @nature == old @nature
 
   @segments.truncate(length)
 }
