@@ -29,6 +29,9 @@ export fn Lock.follow(edit self, calendar: [Appointment]) -> List<Breakage> fail
   claim if succeeds { @today == (calendar.last()?.day else old @today) }
   claim if succeeds { has_outcome(self, result, outcome_of(old self, calendar)) }
 
+  // Whatever is booked, hair that's still there hasn't healed or got its pigment back.
+  claim is_no_better(self, old self)
+
   // A failure doesn't undo edits, so the whole calendar is checked first.
   check_order(calendar, @today)
 
@@ -37,6 +40,7 @@ export fn Lock.follow(edit self, calendar: [Appointment]) -> List<Breakage> fail
     invariant @nature == old @nature
     invariant @today == if index == 0 { old @today } else { calendar[index - 1].day }
     invariant has_outcome(self, breaks, outcome_of(old self, calendar[..index]))
+    invariant is_no_better(self, old self)
 
     // So the panic can't happen.
     prove @today <= appointment.day
@@ -83,6 +87,17 @@ spec fn is_first_out_of_order(index: Int, calendar: [Appointment], today: Day) -
   0 <= index < calendar.size
     and is_in_order(calendar[..index], today)
     and not is_in_order(calendar[..index + 1], today)
+}
+
+spec fn is_no_better(after: Lock, before: Lock) -> Bool {
+  added = after.today * after.nature.growth / 1000 - before.today * before.nature.growth / 1000
+  added >= 0
+    and after.segments.size <= before.segments.size + added
+    and every at in added..after.segments.size {
+      after.segments[at].damage >= before.segments[at - added].damage
+        and after.segments[at].eumelanin <= before.segments[at - added].eumelanin
+        and after.segments[at].pheomelanin <= before.segments[at - added].pheomelanin
+    }
 }
 
 // What a calendar leaves. It needs no segments, since a Lock's claims work them out from `records`.
