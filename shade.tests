@@ -24,6 +24,27 @@ test "white hair that's full of a dye has that dye's color, down to the sheen" {
   expect color_after(0, 0, [tint(dye, 1000)]) == Color { ..dye.color, red: max(level, 17) }
 }
 
+test "three dyes each filter their own primary" {
+  filters = [
+    Color { red: 100, green: 255, blue: 255 },
+    Color { red: 255, green: 150, blue: 255 },
+    Color { red: 255, green: 255, blue: 200 },
+  ]
+
+  expect color_after(0, 0, filters.map(color => tint(Dye { ..direct_red, color }, 1000)))
+    == Color { red: 100, green: 150, blue: 200 }
+}
+
+test "a thousand dyes with a thousandth each show as one full dye does" {
+  coats = List.filled_by(1000, fade => tint(Dye { ..direct_red, fade }, 1))
+  expect color_after(0, 0, coats) == direct_red.color
+}
+
+test "hair with more dye than light can get through shows only the sheen" {
+  coats = List.filled_by(1000, fade => tint(Dye { ..permanent_black, fade }, 1000))
+  expect color_after(1000, 1000, coats) == Color { red: 16, green: 16, blue: 16 }
+}
+
 test "a mixed shade changes hue as its dyes fade at different rates" {
   blue = Dye { color: Color { red: 40, green: 60, blue: 220 }, fade: 300, resistance: 0 }
   violet = [tint(direct_red, 400), tint(blue, 600)]

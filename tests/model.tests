@@ -1,10 +1,13 @@
 // Compares a Lock with a slow, plain model, in which each millimeter keeps its own diary and
 // everything else is worked out from that. The model calls none of the library's code.
 
+import random
+import ../bands { Band, Contrast }
 import ../hair { Appointment, Breakage, Entry, Lock, Nature, Service, Treatment }
-import ../product { Action, Dye, Permille, Product }
+import ../product { Action, Color, Dye, Permille, Product }
 import ../samples { direct_red, permanent_black }
 import ../segment { Deposit, Segment }
+import ../shade { color_of }
 import ../span { Span }
 
 type Model {
@@ -78,6 +81,51 @@ fn load_after(products: [Product], dye: Dye) -> Int {
   load
 }
 
+// Passes the light through one filter after another, where the library adds up densities.
+fn color_shown(hair: Segment) -> Color {
+  browns = [2.6, 3.2, 3.7]
+  reds = [0.2, 1.1, 2.8]
+  levels = [0, 1, 2].map(primary => {
+    var light = 239.0
+    light *= (-browns[primary]).exp().pow(F64(hair.eumelanin) / 1e6)
+    light *= (-reds[primary]).exp().pow(F64(hair.pheomelanin) / 1e6)
+    for deposit in hair.deposits {
+      level = max(primaries(deposit.dye.color)[primary], 17)
+      light *= (F64(level - 16) / 239.0).pow(F64(deposit.load) / 1e6)
+    }
+
+    u8(16 + (light.round().to_int() else panic("the light is from 0 to 239")))
+  })
+
+  Color { red: levels[0], green: levels[1], blue: levels[2] }
+}
+
+fn primaries(color: Color) -> [Int; 3] { [color.red, color.green, color.blue] }
+
+// Cuts the hair into stretches at its lines, and then blames each line on one side or both.
+fn bands_shown(hairs: [Segment], tolerance: Contrast) -> List<Band> {
+  colors = hairs.map(hair => primaries(color_shown(hair)))
+  var stretches: List<Band> = [Band { span: Span { from: 0, to: hairs.size }, contrast: 0 }]
+  for at in 1..hairs.size {
+    contrast = [0, 1, 2].map(each => (colors[at][each] - colors[at - 1][each]).abs()).max() else 0
+    if contrast <= tolerance { continue }
+
+    (near, far) = (hairs[at - 1].applications, hairs[at].applications)
+    is_overlap = min(near, far) >= 1 and max(near, far) >= 2
+    edit ended = stretches[stretches.size - 1]
+    ended.span = Span { from: ended.span.from, to: at }
+    if is_overlap and near >= far { ended.contrast = max(ended.contrast, contrast) }
+    stretches.push(Band {
+      span: Span { from: at, to: hairs.size },
+      contrast: if is_overlap and far >= near { contrast } else { 0 },
+    })
+  }
+
+  stretches.filter(stretch => stretch.contrast > 0)
+}
+
+fn Model.segments(self) -> List<Segment> { List.filled_by(@diaries.size, at => @segment(at)) }
+
 // The numbers are small and there are two dyes, so that treatments often overlap and break the
 // lock.
 type Few = Int where 0 <= it <= 30
@@ -107,6 +155,7 @@ test "a lock agrees with the model after every appointment" (
   length: Few,
   half_limit: Few,
   steps: List<Step>,
+  tolerance: Few,
 ) {
   nature = Nature { eumelanin: 777, pheomelanin: 333, growth, damage_limit: half_limit * 2 }
   var model = Model { nature, diaries: List.filled(length, List<Entry>()) }
@@ -129,4 +178,69 @@ test "a lock agrees with the model after every appointment" (
   var all_at_once = Lock.new(nature, length)
   expect all_at_once.follow(calendar) == model.breaks
   expect all_at_once == lock
+  expect lock.colors() == model.segments().map(color_shown)
+  expect lock.bands(tolerance) == bands_shown(model.segments(), tolerance)
+}
+
+// Twelve dyes, each of which differs from some others in only its color, fade or resistance.
+fn any_dye(edit rng: random.Rng) -> Dye {
+  colors = [permanent_black.color, direct_red.color, Color { red: 40, green: 160, blue: 220 }]
+  Dye {
+    color: colors[rng.below(3)],
+    fade: 200 + 500 * rng.below(2),
+    resistance: 300 * rng.below(2),
+  }
+}
+
+// Dyes are weak and the rest is strong, so that the hair stays light enough to show a difference.
+fn any_service(edit rng: random.Rng) -> Service {
+  if rng.below(30) == 0 { return :cut(40 + rng.below(40)) }
+
+  (action, strength): (Action, Int) = match rng.below(4) {
+    0 => (:wash, rng.below(1001))
+    1 => (:lighten, rng.below(600))
+    else => (:dye(any_dye(edit rng)), rng.below(300))
+  }
+
+  from = rng.below(3) * rng.below(30)
+  product = Product { action, strength, harshness: rng.below(20) }
+  :treat(Treatment { product, span: Span { from, to: from + rng.below(80) } })
+}
+
+// Generated lists are too short to put dozens of applications and many dyes on the same hair.
+test "a forecast agrees with the model after years of many dyes" {
+  var rng = random.new(each(0..12))
+  nature = Nature {
+    eumelanin: rng.below(1001),
+    pheomelanin: rng.below(1001),
+    growth: 60,
+    damage_limit: each(350, 5000),
+  }
+
+  var model = Model { nature, diaries: List.filled(60, List<Entry>()) }
+  var calendar = List<Appointment>()
+  for _ in 0..150 {
+    appointment = Appointment { day: model.day + rng.below(15), service: any_service(edit rng) }
+    calendar.push(appointment)
+    model.keep(appointment)
+  }
+
+  hairs = model.segments()
+  expect hairs.any(hair => hair.applications >= 10 and hair.deposits.size >= 5)
+
+  var lock = Lock.new(nature, 60)
+  for tolerance in [0, 3, 10] {
+    forecast = lock.forecast(calendar, tolerance)
+    expect forecast.breaks == model.breaks and forecast.colors == hairs.map(color_shown)
+    expect forecast.bands == bands_shown(hairs, tolerance) and not forecast.bands.is_empty()
+  }
+
+  expect lock.follow(calendar) == model.breaks
+  for at, hair in hairs {
+    expect lock.segment(at) == hair and lock.history(at) == model.diaries[at]
+  }
+}
+
+test "any segment has the model's color" (hair: Segment) {
+  expect color_of(hair) == color_shown(hair)
 }
