@@ -92,10 +92,80 @@ static void test_refusals(void) {
   hair_drop_Lock(&lock);
 }
 
+static void test_single_steps(void) {
+  hair_Lock lock;
+  hair_Lock_new(&brown, 100, &lock);
+  hair_Treatment all = bleach(0, 0, hair_tip).service.treat, roots = bleach(0, 0, 20).service.treat;
+  EXPECT(!hair_Lock_treat(&lock, &all).is_some);
+  EXPECT(hair_Lock_grow_until(&lock, 30).kind == hair_NothingOrPastDay_ok);
+  EXPECT(!hair_Lock_treat(&lock, &roots).is_some);
+
+  hair_NothingOrPastDay back = hair_Lock_grow_until(&lock, 29);
+  EXPECT(back.kind == hair_NothingOrPastDay_failed && back.failed.today == 30);
+
+  hair_ColorList colors = hair_Lock_colors(&lock);
+  hair_BandList bands = hair_Lock_bands(&lock, 10);
+  EXPECT(colors.size == 112 && bands.size == 1);
+  EXPECT(bands.data[0].span.from == 12 && bands.data[0].span.to == 20);
+  EXPECT(colors.data[11].green == 93 && colors.data[12].green == 141 && bands.data[0].contrast == 48);
+  hair_drop_ColorList(&colors);
+  hair_drop_BandList(&bands);
+
+  hair_BreakageOrNone broken = hair_Lock_treat(&lock, &roots);
+  EXPECT(broken.is_some && broken.value.day == 30 && broken.value.at == 12);
+  EXPECT(broken.value.lost == 100 && broken.value.damage == 1200);
+  EXPECT(!hair_Lock_segment(&lock, 12).is_some);
+  hair_drop_Lock(&lock);
+}
+
+// Every number that has a range.
+enum {
+  EUMELANIN, PHEOMELANIN, GROWTH, LIMIT, LENGTH, DAY, FADE, RESISTANCE, STRENGTH, HARSHNESS, TO, CUT,
+  TOLERANCE, NUMBERS,
+};
+
+static const int64_t largest[NUMBERS] = {
+  [EUMELANIN] = 1000, [PHEOMELANIN] = 1000, [GROWTH] = 10000, [LIMIT] = hair_tip, [LENGTH] = 10000,
+  [DAY] = 36525, [FADE] = 1000, [RESISTANCE] = 1000, [STRENGTH] = 1000, [HARSHNESS] = hair_tip,
+  [TO] = hair_tip, [CUT] = hair_tip, [TOLERANCE] = 255,
+};
+
+// Takes a lock through each step, with this value for one number and 0 for the others.
+static bool is_accepted(int number, int64_t value) {
+  int64_t n[NUMBERS] = {0};
+  n[number] = value;
+  hair_Nature nature = {n[EUMELANIN], n[PHEOMELANIN], n[GROWTH], n[LIMIT]};
+  hair_Action dye = {.kind = hair_Action_dye, .dye = {.fade = n[FADE], .resistance = n[RESISTANCE]}};
+  hair_Treatment treatment = {{dye, n[STRENGTH], n[HARSHNESS]}, {0, n[TO]}};
+
+  hair_Lock lock;
+  if (hair_try_Lock_new(NULL, &nature, n[LENGTH], &lock) != hair_RETURNED) return false;
+
+  hair_NothingOrPastDay grown;
+  hair_BreakageOrNone broken;
+  hair_BandList bands;
+  bool accepted = hair_try_Lock_grow_until(NULL, &lock, n[DAY], &grown) == hair_RETURNED
+    && hair_try_Lock_treat(NULL, &lock, &treatment, &broken) == hair_RETURNED
+    && hair_try_Lock_cut(NULL, &lock, n[CUT]) == hair_RETURNED
+    && hair_try_Lock_bands(NULL, &lock, n[TOLERANCE], &bands) == hair_RETURNED;
+  if (accepted) hair_drop_BandList(&bands);
+  hair_drop_Lock(&lock);
+  return accepted;
+}
+
+static void test_ranges(void) {
+  for (int number = 0; number < NUMBERS; number++) {
+    EXPECT(is_accepted(number, 0) && is_accepted(number, largest[number]));
+    EXPECT(!is_accepted(number, -1) && !is_accepted(number, largest[number] + 1));
+  }
+}
+
 int main(void) {
   test_growing_and_cutting();
   test_history();
   test_forecast();
   test_refusals();
+  test_single_steps();
+  test_ranges();
   puts("The C tests passed.");
 }
