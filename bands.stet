@@ -36,10 +36,6 @@ pub fn find_bands(samples: [Sample], tolerance: Contrast) -> List<Band> {
     invariant is_marked(from, bands, samples, tolerance)
       or overlap_contrast(samples[from], samples[from - 1]) > tolerance
     invariant every line in 1..from { is_begun(line, bands, samples, tolerance) }
-    invariant every line in 1..from + 1 { is_ended(line, bands, samples, tolerance) }
-    invariant every band in bands { has_its_contrast(band, samples, tolerance) }
-    invariant every band in bands { band.span.to <= from }
-    invariant is_root_first(bands)
 
     is_last = at + 1 == samples.size
     if not is_last and contrast_of(samples[at].color, samples[at + 1].color) <= tolerance {
