@@ -82,23 +82,40 @@ It's invented, and is no guide to treating real hair.
 
 - A treatment is added to the history of just the segments in its span. Any other segment is
   unchanged, unless it falls off in a break.
+- A segment's pigment, dyes, count of applications and damage are exactly what the chemistry above
+  makes of its history. Dyes that differ in color, fade or resistance are kept apart.
 - New growth is untreated and has no history. Older hair moves outward with its own intact.
-- A cut changes nothing about the hair that remains, including its history.
-- A segment's damage is the total harshness of its treatments, and no treatment restores pigment.
+- A cut changes nothing about the hair that remains, including its history and its color.
+- No treatment or calendar heals damage or restores pigment. Damage doesn't affect color.
 - A treatment breaks a lock exactly when it takes a segment over the limit, and at the one of those
-  that's nearest the root.
-- Given the segments' colors and counts of applications, every line that an overlap left is the edge
-  of a band, and every band has such an edge and no line inside it.
+  that's nearest the root. No call changes a lock's limit, natural pigment or rate of growth.
+- Given the segments' colors, the bands are exactly those described above, each on the right side
+  of its line. They come root first and never overlap, and each has the contrast of the sharper of
+  the edges that it caused.
+- `follow` grows, treats and cuts as each appointment says, and returns every break in order.
 - A forecast gives the colors, bands and breaks that following the same calendar does.
-- A calendar is refused only if its days are out of order, and then nothing changes.
+- A calendar is refused exactly when its days are out of order. The refusal names the first
+  appointment that's too early, and nothing changes.
+
+The proofs are about the Stet source, and about calls that return. They take a segment's color as
+given, and don't cover the generated C or running out of memory. Every index and sum is proved to be
+in range, except that a segment's count of applications is checked at run time against 2^56.
+
+A released hair.h lists `every method { @nature == old @nature }` as not proved. `stet prove` does
+prove it, for each of the four methods that change a lock, and the header lists the same fact as
+proved under each of them. It wouldn't cover a function added to hair.stet or calendar.stet that
+changed a lock without being its method. There's none today.
 
 ## What's only tested
 
-- The amounts of pigment and dye, the count of applications, and that `follow` does what each
-  appointment says. These are compared with a plain model, on generated calendars.
-- The colors, which side of a line is marked, and a band's contrast.
-- The C interface. test/hosts.sh runs the C tests and the studio under the sanitizers, and then the
-  longest lock that the ranges allow.
+- The color that a segment's pigment and dyes give, and that working it out never panics. It's
+  compared with a second formula that has the same invented constants, and with examples of up to a
+  thousand dyes.
+- The C interface. test/hosts.sh runs the C tests, the studio and the example above under the
+  sanitizers, and then the longest lock that the ranges allow.
+
+Whole locks, with their colors, bands and breaks, are also compared with a plain model, on generated
+calendars and on years of many dyes.
 
 The ranges of what C passes in are checked on every call.
 
