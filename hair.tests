@@ -169,6 +169,23 @@ test "a retouch that overlaps leaves a band, and one that just meets the old col
   expect lock.band_spans() == if overlap == 0 { [] } else { [(12, 20)] }
 }
 
+test "a narrow overlap that matches the old color doesn't make a band of the whole length" {
+  var lock = Lock.new(brown, 300)
+  expect lock.follow([
+    visit(0, tint(permanent_black, 800)),
+    visit(30, tint(direct_red, 100), 0, 13),
+  ]).is_empty()
+  expect lock.band_spans() == [(12, 13)]
+}
+
+test "a band that matches the natural color doesn't take in the regrowth" {
+  var lock = Lock.new(Nature { ..brown, eumelanin: 900, pheomelanin: 600 }, 300)
+  expect lock.follow([visit(0, bleach(800)), visit(0, tint(permanent_black, 600), 0, 10)])
+    .is_empty()
+  lock.grow_until(365)
+  expect lock.band_spans() == [(146, 156)]
+}
+
 test "a band that was dyed over comes back at the next lightening, years later" {
   var lock = Lock.new(Nature { ..brown, damage_limit: 2000 }, 100)
   expect lock.follow([
