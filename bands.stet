@@ -24,6 +24,7 @@ pub fn find_bands(samples: [Sample], tolerance: Contrast) -> List<Band> {
   claim marks_overlaps(result, samples, tolerance)
   claim marks_their_causes(result, samples, tolerance)
   claim is_root_first(result)
+  claim every band in result { is_all_overlapped(band.span, samples) }
 
   var bands = List<Band>(), from = 0
   for at in 0..samples.size {
@@ -87,6 +88,11 @@ pub spec fn is_root_first(bands: [Band]) -> Bool {
   every later in 0..bands.size {
     every earlier in 0..later { bands[earlier].span.to <= bands[later].span.from }
   }
+}
+
+// Whether every segment in the span has had more than one application.
+spec fn is_all_overlapped(span: Span, samples: [Sample]) -> Bool {
+  every at in span.from..span.to { (samples.get(at)?.applications else 0) >= 2 }
 }
 
 spec fn is_begun(line: Int, bands: [Band], samples: [Sample], tolerance: Int) -> Bool {

@@ -120,6 +120,13 @@ export fn Lock.bands(self, tolerance: Contrast) -> List<Band> {
   claim marks_their_causes(result, shown, tolerance)
   claim is_root_first(result)
 
+  // Nobody is warned about hair on which no applications overlapped.
+  claim every band in result {
+    every at in band.span.from..band.span.to {
+      @history(at).count(entry => entry.product.action is not :wash) >= 2
+    }
+  }
+
   find_bands(@segments.map(sample_of), tolerance)
 }
 
