@@ -18,6 +18,7 @@
 5. Damage never heals, and stripped pigment never comes back, whatever is put over it.
 6. A forecast shows just what the same calendar would really do, and leaves the lock alone.
 7. A calendar that's refused changes nothing.
+8. A band holds only hair on which applications overlapped.
 
 ## Other rules
 - A lock lives for up to 36,525 days, starts at up to 10 m and grows up to 10 mm a day. The spec

@@ -76,7 +76,8 @@ It's invented, and is no guide to treating real hair.
 - Pigments and dyes filter the light together, so differences hardly show in dark hair.
 - A **line** shows where neighboring segments differ by more than your tolerance, out of 255, in red,
   green or blue. About 10 works well. If both sides have been dyed or lightened, and one at least
-  twice, the side with more applications is a **band**, as far as the next line. A tie marks both.
+  twice, the side with more applications is a **band**. A tie marks both. A band runs as far as the
+  next line, or until the hair has had fewer than two applications.
 
 ## What's proved
 
@@ -92,6 +93,7 @@ It's invented, and is no guide to treating real hair.
 - Given the segments' colors, the bands are exactly those described above, each on the right side
   of its line. They come root first and never overlap, and each has the contrast of the sharper of
   the edges that it caused.
+- Every millimeter in a band has at least two dyes or lighteners in its history.
 - `follow` grows, treats and cuts as each appointment says, and returns every break in order.
 - A forecast gives the colors, bands and breaks that following the same calendar does.
 - A calendar is refused exactly when its days are out of order. The refusal names the first

@@ -11,8 +11,8 @@ pub type Contrast = Int where 0 <= it <= 255
 // What decides whether a segment is in a band.
 pub data Sample { color: Color, applications: Size }
 
-// A stretch of hair that runs from one visible line to the next, or to an end of the lock, and that
-// stands out because applications overlapped on it.
+// A stretch of hair that stands out because applications overlapped on all of it. It runs from a
+// visible line to the next one, to the end of the overlap or to an end of the lock.
 pub data Band {
   span: Span,
   // How sharply it stands out, at the sharper of the edges that its overlap explains.
@@ -31,17 +31,15 @@ pub fn find_bands(samples: [Sample], tolerance: Contrast) -> List<Band> {
     // The stretch that began at `from` is still open. Every earlier line is dealt with, and the one
     // at `from` either is too, or will be when this stretch is marked.
     invariant at < samples.size or from == at
-    invariant every line in from + 1..at + 1 { not is_line(line, samples, tolerance) }
-    invariant from == 0 or from == samples.size or is_line(from, samples, tolerance)
+    invariant every line in from + 1..at + 1 { not is_edge(line, samples, tolerance) }
+    invariant from == 0 or from == samples.size or is_edge(from, samples, tolerance)
     invariant every line in 1..from { is_marked(line, bands, samples, tolerance) }
     invariant is_marked(from, bands, samples, tolerance)
       or overlap_contrast(samples[from], samples[from - 1]) > tolerance
     invariant every line in 1..from { is_begun(line, bands, samples, tolerance) }
 
     is_last = at + 1 == samples.size
-    if not is_last and contrast_of(samples[at].color, samples[at + 1].color) <= tolerance {
-      continue
-    }
+    if not is_last and is_same_stretch(samples[at], samples[at + 1], tolerance) { continue }
 
     at_root = if from == 0 { 0 } else { overlap_contrast(samples[from], samples[from - 1]) }
     at_tip = if is_last { 0 } else { overlap_contrast(samples[at], samples[at + 1]) }
@@ -56,11 +54,19 @@ pub fn find_bands(samples: [Sample], tolerance: Contrast) -> List<Band> {
   bands
 }
 
+// A stretch ends where an overlap does even if no line shows there, or a band would run on into
+// any hair of the same color.
+fn is_same_stretch(a: Sample, b: Sample, tolerance: Contrast) -> Bool {
+  contrast_of(a.color, b.color) <= tolerance and a.is_overlapped() == b.is_overlapped()
+}
+
+fn Sample.is_overlapped(self) -> Bool { @applications >= 2 }
+
 // Returns how much a segment stands out from its neighbor, or 0 if an overlap on it isn't the
 // cause. A line is put down to the side that has had more applications, or to both if they're
 // level. One against untreated hair is just regrowth, which every colored lock has.
 fn overlap_contrast(inside: Sample, outside: Sample) -> Contrast {
-  is_cause = inside.applications >= max(2, outside.applications) and outside.applications > 0
+  is_cause = inside.is_overlapped() and 0 < outside.applications <= inside.applications
   if is_cause { contrast_of(inside.color, outside.color) } else { 0 }
 }
 
@@ -134,10 +140,18 @@ spec fn is_marked(line: Int, bands: [Band], samples: [Sample], tolerance: Int) -
 spec fn is_real(band: Band, samples: [Sample], tolerance: Int) -> Bool {
   Span { from, to } = band.span
   from < to <= samples.size
-    and (from == 0 or is_line(from, samples, tolerance))
-    and (to == samples.size or is_line(to, samples, tolerance))
+    and (from == 0 or is_edge(from, samples, tolerance))
+    and (to == samples.size or is_edge(to, samples, tolerance))
     and (is_overlap_line(from, samples, tolerance) or is_overlap_line(to, samples, tolerance))
     and every inside in from + 1..to { not is_line(inside, samples, tolerance) }
+}
+
+// Whether a band may begin or end here, because a line shows or an overlap begins or ends.
+spec fn is_edge(line: Int, samples: [Sample], tolerance: Int) -> Bool {
+  if not 0 < line < samples.size { return false }
+
+  (a, b) = (samples[line - 1].applications, samples[line].applications)
+  is_line(line, samples, tolerance) or min(a, b) <= 1 < max(a, b)
 }
 
 spec fn is_overlap_line(line: Int, samples: [Sample], tolerance: Int) -> Bool {

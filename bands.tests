@@ -35,6 +35,13 @@ test "regrowth isn't a band, however often the hair beyond it was treated" {
   expect bands_in([(50, 0), (200, 3), (150, 2)]) == [(1, 2, 50)]
 }
 
+test "a band ends with its overlap, even where no line shows" {
+  plain = Size(each(0, 1))
+  expect bands_in([(90, 1), (50, 3), (50, 2), (50, plain)]) == [(1, 3, 40)]
+  expect bands_in([(50, plain), (50, 2), (50, 3), (90, 1)]) == [(1, 3, 40)]
+  expect bands_in([(90, 1), (50, 2), (50, plain), (50, 2), (70, 1)]) == [(1, 2, 40), (3, 4, 20)]
+}
+
 test "the sharper edge gives the contrast, whichever end it's at" {
   expect bands_in([(10, 1), (90, 2), (70, 1)]) == [(1, 2, 80)]
   expect bands_in([(70, 1), (90, 2), (10, 1)]) == [(1, 2, 80)]

@@ -102,16 +102,17 @@ fn color_shown(hair: Segment) -> Color {
 
 fn primaries(color: Color) -> [Int; 3] { [color.red, color.green, color.blue] }
 
-// Cuts the hair into stretches at its lines, and then blames each line on one side or both.
+// Cuts the hair into stretches at its lines and at the ends of its overlaps, and then blames each
+// line on one side or both.
 fn bands_shown(hairs: [Segment], tolerance: Contrast) -> List<Band> {
   colors = hairs.map(hair => primaries(color_shown(hair)))
   var stretches: List<Band> = [Band { span: Span { from: 0, to: hairs.size }, contrast: 0 }]
   for at in 1..hairs.size {
     contrast = [0, 1, 2].map(each => (colors[at][each] - colors[at - 1][each]).abs()).max() else 0
-    if contrast <= tolerance { continue }
-
     (near, far) = (hairs[at - 1].applications, hairs[at].applications)
-    is_overlap = min(near, far) >= 1 and max(near, far) >= 2
+    if contrast <= tolerance and (min(near, far) >= 2 or max(near, far) < 2) { continue }
+
+    is_overlap = contrast > tolerance and min(near, far) >= 1 and max(near, far) >= 2
     edit ended = stretches[stretches.size - 1]
     ended.span = Span { from: ended.span.from, to: at }
     if is_overlap and near >= far { ended.contrast = max(ended.contrast, contrast) }
