@@ -101,7 +101,7 @@ It's invented, and is no guide to treating real hair.
 
 The proofs are about the Stet source, and about calls that return. They take a segment's color as
 given, and don't cover the generated C or running out of memory. Every index and sum is proved to be
-in range, except that a segment's count of applications is checked at run time against 2^56.
+in range.
 
 A released hair.h lists `every method { @nature == old @nature }` as not proved. `stet prove` does
 prove it, for each of the four methods that change a lock, and the header lists the same fact as

@@ -273,6 +273,8 @@ fn apply(edit segments: [Segment], treatment: Treatment) {
     not touches(treatment, at) or hair.damage + treatment.product.harshness <= 1 << 56
   }
 
+  proved require every hair in segments { hair.applications < 1 << 56 }
+
   claim every at, hair in segments {
     if touches(treatment, at) {
       has_received(hair, (old segments)[at], treatment.product)

@@ -36,7 +36,9 @@ pub fn untreated(eumelanin: Permille, pheomelanin: Permille) -> Segment {
 
 pub fn Segment.receive(edit self, product: Product) {
   proved require @damage + product.harshness <= 1 << 56
+  proved require @applications < 1 << 56
 
+  claim never panics
   claim has_received(self, old self, product)
 
   // Pigment never comes back, and only a lightener takes it away.
