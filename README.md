@@ -62,7 +62,8 @@ micrometers a day, and shares are thousandths. Free each result that holds a lis
 `hair_drop_…` function. A lock that's being changed belongs to one thread.
 
 A number that's out of range aborts the process. To get a status instead, compile out/hair_try.c too
-and call the `hair_try_…` form, as hosts/c/tests.c does.
+and call the `hair_try_…` form, as hosts/c/tests.c does. Pass NULL for its heap: with a
+`hair_Heap`, one number that's out of range loses every lock that was made with that heap.
 
 ## The chemistry
 

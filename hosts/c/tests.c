@@ -82,14 +82,35 @@ static void test_refusals(void) {
     {.product = {.action = {.kind = hair_Action_lighten}, .strength = 1001}, .span = {0, 10}},
     {.product = {.action = {.kind = hair_Action_wash}, .harshness = -1}, .span = {0, 10}},
     {.product = {.action = {.kind = hair_Action_wash}}, .span = {10, 9}},
+    {.product = {.action = {.kind = hair_Action_wash}}, .span = {-1, 10}},
+    {.product = {.action = {.kind = hair_Action_dye + 1}}, .span = {0, 10}},
   };
-  for (int i = 0; i < 3; i++) {
+  for (size_t i = 0; i < sizeof bad / sizeof *bad; i++) {
     calendar[1] = (hair_Appointment){30, {.kind = hair_Service_treat, .treat = bad[i]}};
+    EXPECT(hair_try_Lock_follow(NULL, &lock, both, &followed) != hair_RETURNED);
+  }
+
+  hair_Appointment unbookable[] = {
+    {.day = 36526, .service = {.kind = hair_Service_look}},
+    {.day = 30, .service = {.kind = hair_Service_cut, .cut = -1}},
+    {.day = 30, .service = {.kind = hair_Service_look + 1}},
+  };
+  for (size_t i = 0; i < sizeof unbookable / sizeof *unbookable; i++) {
+    calendar[1] = unbookable[i];
     EXPECT(hair_try_Lock_follow(NULL, &lock, both, &followed) != hair_RETURNED);
   }
 
   EXPECT(hair_Lock_day(&lock) == 0 && hair_Lock_length(&lock) == 100);
   hair_drop_Lock(&lock);
+}
+
+// README.md warns of this, and says to pass NULL for the heap.
+static void test_refusal_with_a_heap(void) {
+  hair_Heap heap = {0};
+  hair_Lock lock;
+  EXPECT(hair_try_Lock_new(&heap, &brown, 100, &lock) == hair_RETURNED);
+  EXPECT(hair_try_Lock_cut(&heap, &lock, -1) != hair_RETURNED);
+  EXPECT(hair_try_Lock_cut(&heap, &lock, 50) == hair_HEAP_LOST);
 }
 
 static void test_single_steps(void) {
@@ -118,7 +139,7 @@ static void test_single_steps(void) {
   hair_drop_Lock(&lock);
 }
 
-// Every number that has a range.
+// Every number that has a range, but for a span's `from`, which test_refusals tries.
 enum {
   EUMELANIN, PHEOMELANIN, GROWTH, LIMIT, LENGTH, DAY, FADE, RESISTANCE, STRENGTH, HARSHNESS, TO, CUT,
   TOLERANCE, NUMBERS,
@@ -165,6 +186,7 @@ int main(void) {
   test_history();
   test_forecast();
   test_refusals();
+  test_refusal_with_a_heap();
   test_single_steps();
   test_ranges();
   puts("The C tests passed.");
