@@ -5,8 +5,19 @@
   the treatment, and the damaged segment is lost along with everything beyond it.
 - **What counts as a band?** The spec doesn't say. Here it's a stretch of hair set off by a visible
   line, on the side of that line that has had more applications, and at least two. The studio says
-  how much contrast is visible. A line against hair that was never dyed or lightened is just
-  regrowth, and marks nothing.
+  how much contrast is visible. A line against hair that was never dyed or lightened is taken for
+  regrowth, and marks nothing. Are these results of that rule wanted?
+  - Bleach and then toner are two overlapping applications. So a retouch of both that just meets
+    the faded lengths marks the whole lock. One day's products could count as one instead.
+  - A stripe that's bleached twice isn't marked if there's untreated hair on both sides of it. Only
+    a line with the untreated hair nearer the root could count as regrowth instead.
+  - If a retouch misses a strip and the whole lock is then lightened, the hair on each side is
+    marked, and not the dark strip.
+  - A patch with soft edges isn't marked, however much it stands out, if no single millimeter's step
+    is visible. Colors could be compared over a few millimeters instead.
+- **Must a hidden band always come back at the next lightening?** Here it does only if the dye over
+  it lifts. Under a full coat of black with a resistance of 300, a lightener of 900 leaves the hair
+  too dark to show a bleach band. Damaged hair could take up or lose dye differently instead.
 - **Which chemistry?** The spec gives no formulas. Those in README.md are invented to behave as
   colorists expect, and aren't measured from real hair.
 

@@ -2,8 +2,8 @@
 
 A library for C programs that grows locks of hair through months of coloring, washing and cutting.
 Each millimeter remembers what was put on it, so a band that's hidden under dark dye comes back at
-the next lightening. It returns the color along a lock, and forecasts where a calendar of
-treatments would leave bands or break the hair.
+the next lightening, if that lifts the dye. It returns the color along a lock, and forecasts where a
+calendar of treatments would leave bands or break the hair.
 
 ## Try it
 
@@ -114,6 +114,7 @@ changed a lock without being its method. There's none today.
 - The color that a segment's pigment and dyes give, and that working it out never panics. It's
   compared with a second formula that has the same invented constants, and with examples of up to a
   thousand dyes.
+- That a hidden band comes back at a lightening, in two examples. It depends on the products.
 - The C interface. test/hosts.sh runs the C tests, the studio and the example above under the
   sanitizers, and then the longest lock that the ranges allow.
 
@@ -124,4 +125,6 @@ The ranges of what C passes in are checked on every call.
 
 A treatment takes time in proportion to the hair that it touches and the dyes in that hair. Three
 years of daily washes take about 4 ms for an ordinary lock. The longest lock, of 375 m, takes about
-15 s for a century of monthly washes and retouches.
+15 s for a century of monthly washes and retouches. Each step of growth takes time in proportion to
+the whole lock, so growing that one a day at a time takes about 20 s. It holds about 800 MB with 50
+different dyes along all of its length.

@@ -7,7 +7,8 @@ pub type Permille = Int where 0 <= it <= 1000
 pub data Color { red: u8, green: u8, blue: u8 }
 
 pub data Dye {
-  // The color of white hair that holds all of this dye that it can.
+  // The color of white hair that holds all of this dye that it can. Hair always has a sheen, so a
+  // red, green or blue under 17 shows as 17.
   color: Color,
   // The share of the dye that one wash takes out, at full strength.
   fade: Permille,

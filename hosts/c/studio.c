@@ -66,6 +66,7 @@ static void display(const char *title, const hair_Forecast *forecast) {
   for (size_t i = 0; i < forecast->breaks.size; i++) {
     hair_Breakage broken = forecast->breaks.data[i];
     printf("  a break at %d mm on day %d, which loses %d mm\n", (int)broken.at, (int)broken.day, (int)broken.lost);
+    // This is where it was on the day it broke. If a calendar goes on, add the growth since then.
     draw_box(broken.at, broken.at + broken.lost, top + SWATCH_HEIGHT / 2 - 1, 2, (hair_Color){210, 40, 40});
   }
 }
