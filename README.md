@@ -83,7 +83,7 @@ It's invented, and is no guide to treating real hair.
 ## What's proved
 
 - A treatment is added to the history of just the segments in its span. Any other segment is
-  unchanged, unless it falls off in a break.
+  unchanged, unless it falls off in a break. No lock is longer than `hair_tip`.
 - A segment's pigment, dyes, count of applications and damage are exactly what the chemistry above
   makes of its history. Dyes that differ in color, fade or resistance are kept apart.
 - New growth is untreated and has no history. Older hair moves outward with its own intact.

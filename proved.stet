@@ -1,7 +1,7 @@
 // Rules that take several calls to state.
 
 import ./bands { Contrast }
-import ./hair { Appointment, Lock }
+import ./hair { Appointment, Lock, tip }
 import ./segment { Segment }
 import ./shade { color_of }
 
@@ -31,3 +31,6 @@ pub proof fn damage_does_not_show(a: Segment, b: Segment) {
 
   claim color_of(a) == color_of(b)
 }
+
+// A treatment that's meant for the whole lock never stops short of its end.
+pub proof fn tip_is_past_all_hair(lock: Lock) { claim lock.length() <= tip }
