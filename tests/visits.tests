@@ -1,0 +1,68 @@
+// Ordinary salon visits, and the bands that a colorist should be told about after each.
+
+import ../hair { Appointment, Day, Lock, Nature, Treatment, tip }
+import ../product { Color, Dye, Product }
+import ../span { Span }
+
+const bleach = Product { action: :lighten, strength: 700, harshness: 250 }
+const shampoo = Product { action: :wash, strength: 600, harshness: 0 }
+
+const lilac = Product {
+  action: :dye(Dye {
+    color: Color { red: 170, green: 150, blue: 210 },
+    fade: 200,
+    resistance: 100,
+  }),
+  strength: 600,
+  harshness: 10,
+}
+
+// Puts each product on the same hair, in order.
+fn visit(day: Day, products: [Product], from: Size = 0, to: Size = tip) -> List<Appointment> {
+  products.map(product => Appointment {
+    day,
+    service: :treat(Treatment { product, span: Span { from, to } }),
+  })
+}
+
+// One shampoo on each of days 5, 10 and so on to 55.
+fn washes() -> List<Appointment> {
+  [5, 10, 15, 20, 25, 30, 35, 40, 45, 50, 55].flat_map(day => visit(day, [shampoo]))
+}
+
+// Follows the calendar on a new lock, whose forecast has to have the same bands.
+fn lock_after(calendar: [Appointment]) -> Lock {
+  nature = Nature { eumelanin: 500, pheomelanin: 400, growth: 400, damage_limit: 1000 }
+  var lock = Lock.new(nature, 300)
+  forecast = lock.forecast(calendar, 10)
+  expect lock.follow(calendar).is_empty()
+  expect lock.bands(10) == forecast.bands
+  lock
+}
+
+// Returns each band's ends and contrast.
+fn marks(lock: Lock) -> List<(Size, Size, Int)> {
+  lock.bands(10).map(band => (band.span.from, band.span.to, Int(band.contrast)))
+}
+
+// Returns the contrast between the segment at `at` and the one before it.
+fn line_at(lock: Lock, at: Size) -> Int {
+  (a, b) = (lock.colors()[at - 1], lock.colors()[at])
+  max((Int(a.red) - b.red).abs(), max((Int(a.green) - b.green).abs(), (Int(a.blue) - b.blue).abs()))
+}
+
+test "a retouch of bleach and toner that just meets the faded lengths leaves no band" {
+  lock = lock_after(visit(0, [bleach, lilac]) + washes() + visit(60, [bleach, lilac], 0, 24))
+  expect marks(lock) == [] and line_at(lock, 24) == 26
+}
+
+test "a toner is still a toner after a shampoo, and still an application" {
+  lock = lock_after(visit(0, [bleach]) + visit(60, [bleach, shampoo, lilac], 0, 24))
+  expect marks(lock) == [] and line_at(lock, 24) == 36
+  expect lock.segment(0)?.applications == 2
+}
+
+test "a dye is a toner only on the day of the lightener" {
+  expect marks(lock_after(visit(0, [bleach]) + visit(1, [lilac], 100, 110))) == [(100, 110, 36)]
+  expect marks(lock_after(visit(0, [bleach]) + visit(0, [lilac], 100, 110))) == []
+}
