@@ -8,7 +8,7 @@ must only panic explicitly
 import ./bands {
   Band, Contrast, Sample, find_bands, is_root_first, marks_overlaps, marks_their_causes,
 }
-import ./memory { is_result_of }
+import ./memory { is_result_of, layers_in }
 import ./product { Color, Permille, Product }
 import ./segment { Segment, has_received, untreated }
 import ./shade { color_of }
@@ -125,6 +125,11 @@ export fn Lock.bands(self, tolerance: Contrast) -> List<Band> {
     every at in band.span.from..band.span.to {
       @history(at).count(entry => entry.product.action is not :wash) >= 2
     }
+  }
+
+  // Nor about hair whose only second application was a toner.
+  claim every band in result {
+    every at in band.span.from..band.span.to { layers_in(@history(at)) >= 2 }
   }
 
   find_bands(@segments.map(sample_of), tolerance)

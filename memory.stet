@@ -1,5 +1,6 @@
 // Says what a segment has to be, given nothing but its history. Only the claims use this.
 
+import ./hair { Entry }
 import ./product { Dye, Permille, Product }
 import ./segment {
   Segment, dyes_after, dyes_in, eumelanin_after, load_after, load_of, pheomelanin_after,
@@ -38,4 +39,25 @@ spec fn dyes_used(past: [Product]) -> [Dye] {
 spec fn load_left(dye: Dye, past: [Product]) -> Int {
   last = past.last() else return 0
   load_after(load_left(dye, past[..past.size - 1]), dye, last)
+}
+
+// Counts the dyes and lighteners in a history, leaving out toners.
+pub spec fn layers_in(past: [Entry]) -> Int {
+  claim 0 <= result <= past.count(entry => entry.product.action is not :wash)
+
+  last = past.last() else return 0
+  earlier = past[..past.size - 1]
+  layers_in(earlier) + if last.product.action is :wash or is_toner(last, earlier) { 0 } else { 1 }
+}
+
+// A dye is a toner if the last dye or lightener before it was a lightener on the same day.
+spec fn is_toner(entry: Entry, earlier: [Entry]) -> Bool {
+  entry.product.action is :dye(_)
+    and last_application(earlier) is some(before)
+    and before.product.action is :lighten
+    and before.day == entry.day
+}
+
+spec fn last_application(past: [Entry]) -> Entry? {
+  past.last_where(entry => entry.product.action is not :wash)
 }
