@@ -9,7 +9,7 @@ import ./span { Span }
 pub type Contrast = Int where 0 <= it <= 255
 
 // What decides whether a segment is in a band.
-pub data Sample { color: Color, applications: Size }
+pub data Sample { color: Color, layers: Size }
 
 // A stretch of hair that stands out because applications overlapped on all of it. It runs from a
 // visible line to the next one, to the end of the overlap or to an end of the lock.
@@ -60,13 +60,13 @@ fn is_same_stretch(a: Sample, b: Sample, tolerance: Contrast) -> Bool {
   contrast_of(a.color, b.color) <= tolerance and a.is_overlapped() == b.is_overlapped()
 }
 
-fn Sample.is_overlapped(self) -> Bool { @applications >= 2 }
+fn Sample.is_overlapped(self) -> Bool { @layers >= 2 }
 
 // Returns how much a segment stands out from its neighbor, or 0 if an overlap on it isn't the
-// cause. A line is put down to the side that has had more applications, or to both if they're
+// cause. A line is put down to the side that has more layers, or to both if they're
 // level. One against untreated hair is just regrowth, which every colored lock has.
 fn overlap_contrast(inside: Sample, outside: Sample) -> Contrast {
-  is_cause = inside.is_overlapped() and 0 < outside.applications <= inside.applications
+  is_cause = inside.is_overlapped() and 0 < outside.layers <= inside.layers
   if is_cause { contrast_of(inside.color, outside.color) } else { 0 }
 }
 
@@ -96,9 +96,9 @@ pub spec fn is_root_first(bands: [Band]) -> Bool {
   }
 }
 
-// Whether every segment in the span has had more than one application.
+// Whether every segment in the span has more than one layer.
 spec fn is_all_overlapped(span: Span, samples: [Sample]) -> Bool {
-  every at in span.from..span.to { (samples.get(at)?.applications else 0) >= 2 }
+  every at in span.from..span.to { (samples.get(at)?.layers else 0) >= 2 }
 }
 
 spec fn is_begun(line: Int, bands: [Band], samples: [Sample], tolerance: Int) -> Bool {
@@ -116,12 +116,11 @@ spec fn has_its_contrast(band: Band, samples: [Sample], tolerance: Int) -> Bool 
   band.contrast == max(at_root, at_tip) and band.contrast > tolerance
 }
 
-// Whether an overlap left a line here, and the segment at `side` has had the most applications of
+// Whether an overlap left a line here, and the segment at `side` has the most layers of
 // the two that meet at it.
 spec fn is_caused_by(line: Int, side: Int, samples: [Sample], tolerance: Int) -> Bool {
   is_overlap_line(line, samples, tolerance)
-    and samples.get(side)?.applications
-      == max(samples[line - 1].applications, samples[line].applications)
+    and samples.get(side)?.layers == max(samples[line - 1].layers, samples[line].layers)
 }
 
 spec fn sharpness(line: Int, samples: [Sample]) -> Int {
@@ -150,15 +149,15 @@ spec fn is_real(band: Band, samples: [Sample], tolerance: Int) -> Bool {
 spec fn is_edge(line: Int, samples: [Sample], tolerance: Int) -> Bool {
   if not 0 < line < samples.size { return false }
 
-  (a, b) = (samples[line - 1].applications, samples[line].applications)
+  (a, b) = (samples[line - 1].layers, samples[line].layers)
   is_line(line, samples, tolerance) or min(a, b) <= 1 < max(a, b)
 }
 
 spec fn is_overlap_line(line: Int, samples: [Sample], tolerance: Int) -> Bool {
   is_line(line, samples, tolerance)
-    and samples[line - 1].applications >= 1
-    and samples[line].applications >= 1
-    and (samples[line - 1].applications >= 2 or samples[line].applications >= 2)
+    and samples[line - 1].layers >= 1
+    and samples[line].layers >= 1
+    and (samples[line - 1].layers >= 2 or samples[line].layers >= 2)
 }
 
 // Whether the color visibly changes just before the segment at `line`.

@@ -1,9 +1,9 @@
-// Takes each segment's shade of gray and its applications, and returns each band's ends and
+// Takes each segment's shade of gray and its layers, and returns each band's ends and
 // contrast.
 fn bands_in(grays: [(u8, Size)]) -> List<(Size, Size, Contrast)> {
-  samples = grays.map(((level, applications)) => Sample {
+  samples = grays.map(((level, layers)) => Sample {
     color: Color { red: level, green: level, blue: level },
-    applications,
+    layers,
   })
 
   find_bands(samples, 10).map(band => (band.span.from, band.span.to, band.contrast))
@@ -18,7 +18,7 @@ test "a line with no overlap beside it isn't a band" {
   expect bands_in([(50, 0), (200, 1), (90, 1)]).is_empty()
 }
 
-test "a band is on the side with more applications, and has its sharper edge's contrast" {
+test "a band is on the side with more layers, and has its sharper edge's contrast" {
   expect bands_in([(50, 2), (61, 3), (63, 3), (40, 2)]) == [(1, 3, 23)]
 }
 

@@ -8,11 +8,12 @@ must only panic explicitly
 import ./bands {
   Band, Contrast, Sample, find_bands, is_root_first, marks_overlaps, marks_their_causes,
 }
-import ./memory { is_result_of, layers_in }
+import ./memory { is_result_of, is_tally_of, layers_in }
 import ./product { Color, Permille, Product }
 import ./segment { Segment, has_received, untreated }
 import ./shade { color_of }
 import ./span { Span }
+import ./tally { Tally, has_counted }
 
 // These three ranges are far beyond any real head. They keep a mistaken number from growing a lock
 // that fills the caller's memory.
@@ -70,6 +71,9 @@ pub type Lock {
   today: Day,
   // The root comes first.
   segments: List<Segment>,
+  // One for each segment. They're kept apart so that C doesn't see them, a wash doesn't read them
+  // and growth doesn't move them.
+  tallies: Deque<Tally>,
   // Each treatment is stored once, and not in every segment that it touched.
   records: List<Record> = [],
 }
@@ -79,6 +83,8 @@ pub type Lock {
   claim every at, hair in @segments {
     is_result_of(hair, products_at(@records, @place(at)), @nature.eumelanin, @nature.pheomelanin)
   }
+  claim @tallies.size == @segments.size
+  claim every at in 0..@tallies.size { is_tally_of(@tallies[at], entries_at(@records, @place(at))) }
   // `stet prove` proves this, but hair.h lists it as not proved. So each method says it too.
   claim every method { @nature == old @nature }
   claim every record in @records { record.from >= @place(0) }
@@ -89,7 +95,12 @@ export fn Lock.new(nature: Nature, length: StartingLength) -> Lock {
   claim every each in result.segments { is_untreated(each, nature) }
   claim every at in 0..length { result.history(at).is_empty() }
 
-  Lock { nature, today: 0, segments: fresh_hair(nature, length) }
+  Lock {
+    nature,
+    today: 0,
+    segments: fresh_hair(nature, length),
+    tallies: Deque.of(List.filled(length, Tally {})),
+  }
 }
 
 // Returns the day that the lock has reached.
@@ -112,9 +123,9 @@ export fn Lock.colors(self) -> List<Color> {
 // Returns the bands that show today, root first. A change of color between two segments is visible
 // if its contrast is more than `tolerance`.
 export fn Lock.bands(self, tolerance: Contrast) -> List<Band> {
-  // This doesn't call `sample_of`, so that a slip there can't change the claims too.
-  spec shown =
-    @segments.map(hair => Sample { color: color_of(hair), applications: hair.applications })
+  // This counts from each history, so that a slip in a tally can't change the claims too.
+  spec shown = range_list(0, @length())
+    .map(at => Sample { color: color_of(@segments[at]), layers: layers_in(@history(at)) })
 
   claim marks_overlaps(result, shown, tolerance)
   claim marks_their_causes(result, shown, tolerance)
@@ -132,11 +143,11 @@ export fn Lock.bands(self, tolerance: Contrast) -> List<Band> {
     every at in band.span.from..band.span.to { layers_in(@history(at)) >= 2 }
   }
 
-  find_bands(@segments.map(sample_of), tolerance)
+  find_bands(List.filled_by(@length(), at => sample_of(@segments[at], @tallies[at])), tolerance)
 }
 
-fn sample_of(hair: Segment) -> Sample {
-  Sample { color: color_of(hair), applications: hair.applications }
+fn sample_of(hair: Segment, tally: Tally) -> Sample {
+  Sample { color: color_of(hair), layers: tally.layers }
 }
 
 // Returns every treatment that has touched the segment `at` millimeters from the root, oldest
@@ -183,6 +194,15 @@ export fn Lock.grow_until(edit self, day: Day) fails PastDay {
 
   roots = fresh_hair(@nature, @grown_by(day) - @grown_by(@today))
   @segments.replace_range(0, 0, roots)
+  for count in 0..roots.size {
+    invariant @tallies.size == count + old @tallies.size
+    invariant every at in 0..@tallies.size {
+      @tallies[at] == if at < count { Tally {} } else { (old @tallies)[at - count] }
+    }
+
+    @tallies.push_front(Tally {})
+  }
+
   @today = day
 }
 
@@ -236,9 +256,10 @@ export fn Lock.treat(edit self, treatment: Treatment) -> Breakage? {
 
   // Hair that breaks off is gone, so only what's left has to be treated.
   breakage = @find_breakage(treatment)
-  if breakage is some(broken) { @segments.truncate(broken.at) }
+  if breakage is some(broken) { @cut(broken.at) }
 
   apply(edit @segments, treatment)
+  count_in(edit @tallies, record.entry, treatment.span)
   @records.push(record)
 
   prove every at in 0..before.length() {
@@ -295,6 +316,35 @@ fn apply(edit segments: [Segment], treatment: Treatment) {
   }
 }
 
+fn count_in(edit tallies: Deque<Tally>, entry: Entry, span: Span) {
+  proved require every at in 0..tallies.size { tallies[at].layers < 1 << 56 }
+
+  claim tallies.size == old tallies.size
+  claim every at in 0..tallies.size {
+    if span.from <= at < span.to {
+      has_counted(tallies[at], (old tallies)[at], entry)
+    } else {
+      tallies[at] == (old tallies)[at]
+    }
+  }
+
+  // Most treatments are washes, which change no tally.
+  if entry.product.action is :wash { return }
+
+  for at in span.from..min(span.to, tallies.size) {
+    invariant tallies.size == old tallies.size
+    invariant every each in 0..tallies.size {
+      if span.from <= each < at {
+        has_counted(tallies[each], (old tallies)[each], entry)
+      } else {
+        tallies[each] == (old tallies)[each]
+      }
+    }
+
+    tallies[at].add(entry)
+  }
+}
+
 // Cuts the lock to `length` millimeters. One that's already that short is left alone.
 export fn Lock.cut(edit self, length: Size) {
   claim @segments == (old @segments)[..min(length, old @length())]
@@ -302,6 +352,7 @@ export fn Lock.cut(edit self, length: Size) {
   claim @today == old @today and @nature == old @nature
 
   @segments.truncate(length)
+  while @tallies.size > length { @tallies.pop_back() }
 }
 
 // Counts whole millimeters from day 0, so that short waits lose no growth to rounding.

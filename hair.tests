@@ -179,11 +179,13 @@ test "a narrow overlap that matches the old color doesn't make a band of the who
 }
 
 test "a band that matches the natural color doesn't take in the regrowth" {
+  // On day 0 the dye is only a toner.
+  day = each(0, 1)
   var lock = Lock.new(Nature { ..brown, eumelanin: 900, pheomelanin: 600 }, 300)
-  expect lock.follow([visit(0, bleach(800)), visit(0, tint(permanent_black, 600), 0, 10)])
+  expect lock.follow([visit(0, bleach(800)), visit(day, tint(permanent_black, 600), 0, 10)])
     .is_empty()
   lock.grow_until(365)
-  expect lock.band_spans() == [(146, 156)]
+  expect lock.band_spans() == if day == 0 { [] } else { [(146, 156)] }
 }
 
 test "a band that was dyed over comes back at the next lightening, years later" {

@@ -1,10 +1,12 @@
-// Says what a segment has to be, given nothing but its history. Only the claims use this.
+// Says what a segment and its tally have to be, given nothing but its history. Only the claims use
+// this.
 
 import ./hair { Entry }
 import ./product { Dye, Permille, Product }
 import ./segment {
   Segment, dyes_after, dyes_in, eumelanin_after, load_after, load_of, pheomelanin_after,
 }
+import ./tally { Tally }
 
 // Whether `hair` is just what these products, oldest first, make of this natural pigment.
 pub spec fn is_result_of(
@@ -39,6 +41,17 @@ spec fn dyes_used(past: [Product]) -> [Dye] {
 spec fn load_left(dye: Dye, past: [Product]) -> Int {
   last = past.last() else return 0
   load_after(load_left(dye, past[..past.size - 1]), dye, last)
+}
+
+// Whether `tally` is just what this history, oldest first, adds up to.
+pub spec fn is_tally_of(tally: Tally, past: [Entry]) -> Bool {
+  tally.layers == layers_in(past)
+    and tally.toner_day
+      == if last_application(past) is some(last) and last.product.action is :lighten {
+        some(last.day)
+      } else {
+        none
+      }
 }
 
 // Counts the dyes and lighteners in a history, leaving out toners.

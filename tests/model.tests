@@ -102,14 +102,29 @@ fn color_shown(hair: Segment) -> Color {
 
 fn primaries(color: Color) -> [Int; 3] { [color.red, color.green, color.blue] }
 
+// Counts the dyes and lighteners, and takes off each dye that follows a lightener on its day.
+fn layers_in(diary: [Entry]) -> Int {
+  applied = diary.filter(entry => entry.product.action != :wash)
+  var toners = 0
+  for at in 1..applied.size {
+    (first, second) = (applied[at - 1], applied[at])
+    is_pair = first.product.action is :lighten and second.product.action is :dye(_)
+    if is_pair and first.day == second.day { toners += 1 }
+  }
+
+  applied.size - toners
+}
+
 // Cuts the hair into stretches at its lines and at the ends of its overlaps, and then blames each
 // line on one side or both.
-fn bands_shown(hairs: [Segment], tolerance: Contrast) -> List<Band> {
+fn Model.bands(self, tolerance: Contrast) -> List<Band> {
+  hairs = @segments()
+  layers = @diaries.map(layers_in)
   colors = hairs.map(hair => primaries(color_shown(hair)))
   var stretches: List<Band> = [Band { span: Span { from: 0, to: hairs.size }, contrast: 0 }]
   for at in 1..hairs.size {
     contrast = [0, 1, 2].map(each => (colors[at][each] - colors[at - 1][each]).abs()).max() else 0
-    (near, far) = (hairs[at - 1].applications, hairs[at].applications)
+    (near, far) = (layers[at - 1], layers[at])
     if contrast <= tolerance and (min(near, far) >= 2 or max(near, far) < 2) { continue }
 
     is_overlap = contrast > tolerance and min(near, far) >= 1 and max(near, far) >= 2
@@ -180,7 +195,7 @@ test "a lock agrees with the model after every appointment" (
   expect all_at_once.follow(calendar) == model.breaks
   expect all_at_once == lock
   expect lock.colors() == model.segments().map(color_shown)
-  expect lock.bands(tolerance) == bands_shown(model.segments(), tolerance)
+  expect lock.bands(tolerance) == model.bands(tolerance)
 }
 
 // Twelve dyes, each of which differs from some others in only its color, fade or resistance.
@@ -233,7 +248,7 @@ test "a forecast agrees with the model after years of many dyes" {
   for tolerance in [0, 3, 10] {
     forecast = lock.forecast(calendar, tolerance)
     expect forecast.breaks == model.breaks and forecast.colors == hairs.map(color_shown)
-    expect forecast.bands == bands_shown(hairs, tolerance) and not forecast.bands.is_empty()
+    expect forecast.bands == model.bands(tolerance) and not forecast.bands.is_empty()
   }
 
   expect lock.follow(calendar) == model.breaks
