@@ -66,3 +66,19 @@ test "a dye is a toner only on the day of the lightener" {
   expect marks(lock_after(visit(0, [bleach]) + visit(1, [lilac], 100, 110))) == [(100, 110, 36)]
   expect marks(lock_after(visit(0, [bleach]) + visit(0, [lilac], 100, 110))) == []
 }
+
+test "toner on the lengths doesn't take the blame for a bleach overlap" {
+  lock = lock_after(
+    visit(0, [bleach, lilac])
+      + washes()
+      + visit(60, [bleach], 0, 30)
+      + visit(60, [lilac, lilac], 30)
+  )
+  expect marks(lock) == [(24, 30, 100)]
+}
+
+test "a line between equal lightenings and equal layers marks neither side" {
+  double = [bleach, bleach, lilac]
+  lock = lock_after(visit(0, double) + washes() + visit(60, double, 0, 24))
+  expect marks(lock) == [] and line_at(lock, 24) == 37
+}
