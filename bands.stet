@@ -9,7 +9,7 @@ import ./span { Span }
 pub type Contrast = Int where 0 <= it <= 255
 
 // What decides whether a segment is in a band.
-pub data Sample { color: Color, layers: Size }
+pub data Sample { color: Color, lightenings: Size, layers: Size }
 
 // A stretch of hair that stands out because applications overlapped on all of it. It runs from a
 // visible line to the next one, to the end of the overlap or to an end of the lock.
@@ -116,11 +116,16 @@ spec fn has_its_contrast(band: Band, samples: [Sample], tolerance: Int) -> Bool 
   band.contrast == max(at_root, at_tip) and band.contrast > tolerance
 }
 
-// Whether an overlap left a line here, and the segment at `side` has the most layers of
-// the two that meet at it.
+// Whether a line shows here, and the segment at `side`, of the two that meet at it, is its cause
+// and qualifies as a band.
 spec fn is_caused_by(line: Int, side: Int, samples: [Sample], tolerance: Int) -> Bool {
-  is_overlap_line(line, samples, tolerance)
-    and samples.get(side)?.layers == max(samples[line - 1].layers, samples[line].layers)
+  if not is_line(line, samples, tolerance) { return false }
+
+  (a, b) = (samples[line - 1], samples[line])
+  (own, other) = if side == line { (b, a) } else { (a, b) }
+  is_cause = own.lightenings > other.lightenings
+    or (own.lightenings == other.lightenings and own.layers > other.layers)
+  is_cause and own.layers >= 2 and other.layers >= 1
 }
 
 spec fn sharpness(line: Int, samples: [Sample]) -> Int {
@@ -154,10 +159,7 @@ spec fn is_edge(line: Int, samples: [Sample], tolerance: Int) -> Bool {
 }
 
 spec fn is_overlap_line(line: Int, samples: [Sample], tolerance: Int) -> Bool {
-  is_line(line, samples, tolerance)
-    and samples[line - 1].layers >= 1
-    and samples[line].layers >= 1
-    and (samples[line - 1].layers >= 2 or samples[line].layers >= 2)
+  is_caused_by(line, line - 1, samples, tolerance) or is_caused_by(line, line, samples, tolerance)
 }
 
 // Whether the color visibly changes just before the segment at `line`.

@@ -3,6 +3,7 @@
 fn bands_in(grays: [(u8, Size)]) -> List<(Size, Size, Contrast)> {
   samples = grays.map(((level, layers)) => Sample {
     color: Color { red: level, green: level, blue: level },
+    lightenings: 0,
     layers,
   })
 

@@ -8,7 +8,7 @@ must only panic explicitly
 import ./bands {
   Band, Contrast, Sample, find_bands, is_root_first, marks_overlaps, marks_their_causes,
 }
-import ./memory { is_result_of, is_tally_of, layers_in }
+import ./memory { is_alike, is_result_of, is_tally_of, layers_in, lightenings_in }
 import ./product { Color, Permille, Product }
 import ./segment { Segment, has_received, untreated }
 import ./shade { color_of }
@@ -124,8 +124,11 @@ export fn Lock.colors(self) -> List<Color> {
 // if its contrast is more than `tolerance`.
 export fn Lock.bands(self, tolerance: Contrast) -> List<Band> {
   // This counts from each history, so that a slip in a tally can't change the claims too.
-  spec shown = range_list(0, @length())
-    .map(at => Sample { color: color_of(@segments[at]), layers: layers_in(@history(at)) })
+  spec shown = range_list(0, @length()).map(at => Sample {
+    color: color_of(@segments[at]),
+    lightenings: lightenings_in(@history(at)),
+    layers: layers_in(@history(at)),
+  })
 
   claim marks_overlaps(result, shown, tolerance)
   claim marks_their_causes(result, shown, tolerance)
@@ -143,11 +146,22 @@ export fn Lock.bands(self, tolerance: Contrast) -> List<Band> {
     every at in band.span.from..band.span.to { layers_in(@history(at)) >= 2 }
   }
 
+  // Exact retouches leave all of the treated hair alike, so they never get a warning.
+  claim if every a in 0..@length() {
+    every b in 0..@length() {
+      layers_in(@history(a)) == 0
+        or layers_in(@history(b)) == 0
+        or is_alike(@history(a), @history(b))
+    }
+  } {
+    result.is_empty()
+  }
+
   find_bands(List.filled_by(@length(), at => sample_of(@segments[at], @tallies[at])), tolerance)
 }
 
 fn sample_of(hair: Segment, tally: Tally) -> Sample {
-  Sample { color: color_of(hair), layers: tally.layers }
+  Sample { color: color_of(hair), lightenings: tally.lightenings, layers: tally.layers }
 }
 
 // Returns every treatment that has touched the segment `at` millimeters from the root, oldest
@@ -317,7 +331,9 @@ fn apply(edit segments: [Segment], treatment: Treatment) {
 }
 
 fn count_in(edit tallies: Deque<Tally>, entry: Entry, span: Span) {
-  proved require every at in 0..tallies.size { tallies[at].layers < 1 << 56 }
+  proved require every at in 0..tallies.size {
+    tallies[at].lightenings < 1 << 56 and tallies[at].layers < 1 << 56
+  }
 
   claim tallies.size == old tallies.size
   claim every at in 0..tallies.size {

@@ -45,13 +45,23 @@ spec fn load_left(dye: Dye, past: [Product]) -> Int {
 
 // Whether `tally` is just what this history, oldest first, adds up to.
 pub spec fn is_tally_of(tally: Tally, past: [Entry]) -> Bool {
-  tally.layers == layers_in(past)
+  tally.lightenings == lightenings_in(past)
+    and tally.layers == layers_in(past)
     and tally.toner_day
       == if last_application(past) is some(last) and last.product.action is :lighten {
         some(last.day)
       } else {
         none
       }
+}
+
+// Whether two histories have the same lightenings and the same layers.
+pub spec fn is_alike(a: [Entry], b: [Entry]) -> Bool {
+  lightenings_in(a) == lightenings_in(b) and layers_in(a) == layers_in(b)
+}
+
+pub spec fn lightenings_in(past: [Entry]) -> Int {
+  past.count(entry => entry.product.action is :lighten)
 }
 
 // Counts the dyes and lighteners in a history, leaving out toners.

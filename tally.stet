@@ -6,6 +6,8 @@ import ./hair { Day, Entry }
 import ./memory { is_tally_of }
 
 pub data Tally {
+  // The lighteners that it has had.
+  lightenings: Size = 0,
   // The dyes and lighteners that it has had, leaving out toners.
   layers: Size = 0,
   // The day of its last dye or lightener, if that was a lightener. A dye on that day is a toner.
@@ -13,13 +15,14 @@ pub data Tally {
 }
 
 pub fn Tally.add(edit self, entry: Entry) {
-  proved require @layers < 1 << 56
+  proved require @lightenings < 1 << 56, @layers < 1 << 56
 
   claim has_counted(self, old self, entry)
 
   match entry.product.action {
     :wash => {}
     :lighten => {
+      @lightenings += 1
       @layers += 1
       @toner_day = entry.day
     }
