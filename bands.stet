@@ -25,6 +25,9 @@ pub fn find_bands(samples: [Sample], tolerance: Contrast) -> List<Band> {
   claim marks_their_causes(result, samples, tolerance)
   claim is_root_first(result)
   claim every band in result { is_all_overlapped(band.span, samples) }
+  claim result.is_empty() or any line in 1..samples.size {
+    samples[line - 1].layers >= 1 and samples[line].layers >= 1 and not is_level(line, samples)
+  }
 
   var bands = List<Band>(), from = 0
   for at in 0..samples.size {
@@ -63,11 +66,12 @@ fn is_same_stretch(a: Sample, b: Sample, tolerance: Contrast) -> Bool {
 fn Sample.is_overlapped(self) -> Bool { @layers >= 2 }
 
 // Returns how much a segment stands out from its neighbor, or 0 if an overlap on it isn't the
-// cause. A line is put down to the side that has more layers, or to both if they're
-// level. One against untreated hair is just regrowth, which every colored lock has.
+// cause. A line is put down to the side with more lightenings or, if those are level, more layers.
+// One against untreated hair is just regrowth, which every colored lock has.
 fn overlap_contrast(inside: Sample, outside: Sample) -> Contrast {
-  is_cause = inside.is_overlapped() and 0 < outside.layers <= inside.layers
-  if is_cause { contrast_of(inside.color, outside.color) } else { 0 }
+  is_cause = (inside.lightenings, inside.layers) > (outside.lightenings, outside.layers)
+  is_band = is_cause and inside.is_overlapped() and outside.layers > 0
+  if is_band { contrast_of(inside.color, outside.color) } else { 0 }
 }
 
 fn contrast_of(a: Color, b: Color) -> Contrast {
@@ -156,6 +160,12 @@ spec fn is_edge(line: Int, samples: [Sample], tolerance: Int) -> Bool {
 
   (a, b) = (samples[line - 1].layers, samples[line].layers)
   is_line(line, samples, tolerance) or min(a, b) <= 1 < max(a, b)
+}
+
+// Whether the two segments that meet here have the same lightenings and the same layers.
+spec fn is_level(line: Int, samples: [Sample]) -> Bool {
+  samples.get(line - 1)?.lightenings == samples.get(line)?.lightenings
+    and samples.get(line - 1)?.layers == samples.get(line)?.layers
 }
 
 spec fn is_overlap_line(line: Int, samples: [Sample], tolerance: Int) -> Bool {

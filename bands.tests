@@ -1,13 +1,18 @@
-// Takes each segment's shade of gray and its layers, and returns each band's ends and
+// Takes each segment's shade of gray, lightenings and layers, and returns each band's ends and
 // contrast.
-fn bands_in(grays: [(u8, Size)]) -> List<(Size, Size, Contrast)> {
-  samples = grays.map(((level, layers)) => Sample {
+fn lightened_bands_in(grays: [(u8, Size, Size)]) -> List<(Size, Size, Contrast)> {
+  samples = grays.map(((level, lightenings, layers)) => Sample {
     color: Color { red: level, green: level, blue: level },
-    lightenings: 0,
+    lightenings,
     layers,
   })
 
   find_bands(samples, 10).map(band => (band.span.from, band.span.to, band.contrast))
+}
+
+// The same, for hair that has only been dyed.
+fn bands_in(grays: [(u8, Size)]) -> List<(Size, Size, Contrast)> {
+  lightened_bands_in(grays.map(((level, layers)) => (level, Size(0), layers)))
 }
 
 test "a lock with no visible line has no bands" {
@@ -27,8 +32,17 @@ test "a band can reach the root or the tip" {
   expect bands_in([(90, 2), (50, 1), (90, 2), (91, 2)]) == [(0, 1, 40), (2, 4, 40)]
 }
 
-test "a line between equal overlaps marks both sides" {
-  expect bands_in([(50, 2), (90, 2)]) == [(0, 1, 40), (1, 2, 40)]
+test "a line between equal overlaps marks neither side" {
+  expect bands_in([(50, 2), (90, 2)]).is_empty()
+}
+
+test "more lightenings outweigh any number of layers" {
+  expect lightened_bands_in([(90, 2, 2), (50, 1, 9)]) == [(0, 1, 40)]
+  expect lightened_bands_in([(50, 1, 9), (90, 2, 2)]) == [(1, 2, 40)]
+}
+
+test "if a line's cause has only one layer, the other side isn't marked in its place" {
+  expect lightened_bands_in([(50, 0, 3), (90, 1, 1), (50, 0, 3)]).is_empty()
 }
 
 test "regrowth isn't a band, however often the hair beyond it was treated" {

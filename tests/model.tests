@@ -116,9 +116,10 @@ fn layers_in(diary: [Entry]) -> Int {
 }
 
 // Cuts the hair into stretches at its lines and at the ends of its overlaps, and then blames each
-// line on one side or both.
+// line on one side or neither.
 fn Model.bands(self, tolerance: Contrast) -> List<Band> {
   hairs = @segments()
+  lightenings = @diaries.map(diary => diary.count(entry => entry.product.action == :lighten))
   layers = @diaries.map(layers_in)
   colors = hairs.map(hair => primaries(color_shown(hair)))
   var stretches: List<Band> = [Band { span: Span { from: 0, to: hairs.size }, contrast: 0 }]
@@ -127,13 +128,16 @@ fn Model.bands(self, tolerance: Contrast) -> List<Band> {
     (near, far) = (layers[at - 1], layers[at])
     if contrast <= tolerance and (min(near, far) >= 2 or max(near, far) < 2) { continue }
 
-    is_overlap = contrast > tolerance and min(near, far) >= 1 and max(near, far) >= 2
+    // This is positive if the far side is the cause, and negative if the near side is.
+    var lead = lightenings[at] - lightenings[at - 1]
+    if lead == 0 { lead = far - near }
+    is_overlap = contrast > tolerance and min(near, far) >= 1
     edit ended = stretches[stretches.size - 1]
     ended.span = Span { from: ended.span.from, to: at }
-    if is_overlap and near >= far { ended.contrast = max(ended.contrast, contrast) }
+    if is_overlap and lead < 0 and near >= 2 { ended.contrast = max(ended.contrast, contrast) }
     stretches.push(Band {
       span: Span { from: at, to: hairs.size },
-      contrast: if is_overlap and far >= near { contrast } else { 0 },
+      contrast: if is_overlap and lead > 0 and far >= 2 { contrast } else { 0 },
     })
   }
 
