@@ -17,6 +17,12 @@ const lilac = Product {
   harshness: 10,
 }
 
+const copper = Product {
+  action: :dye(Dye { color: Color { red: 150, green: 60, blue: 30 }, fade: 10, resistance: 250 }),
+  strength: 500,
+  harshness: 40,
+}
+
 // Puts each product on the same hair, in order.
 fn visit(day: Day, products: [Product], from: Size = 0, to: Size = tip) -> List<Appointment> {
   products.map(product => Appointment {
@@ -81,4 +87,18 @@ test "a line between equal lightenings and equal layers marks neither side" {
   double = [bleach, bleach, lilac]
   lock = lock_after(visit(0, double) + washes() + visit(60, double, 0, 24))
   expect marks(lock) == [] and line_at(lock, 24) == 37
+}
+
+test "a narrow overlap stays narrow after an all-over lightening" {
+  retouch = visit(60, [Product { ..copper, strength: 200 }], 0, 30)
+  expect marks(lock_after(visit(0, [copper]) + retouch + visit(61, [bleach]))) == [(24, 30, 26)]
+}
+
+test "one dye can be a toner on some hair and a second layer on the rest" {
+  lock = lock_after(visit(0, [bleach]) + visit(0, [copper], 0, 30) + visit(0, [lilac], 24))
+  expect marks(lock) == [(24, 30, 45)]
+}
+
+test "old dye under a lightener is a band all the way to the tip" {
+  expect marks(lock_after(visit(0, [copper]) + visit(60, [bleach]))) == [(24, 324, 37)]
 }
