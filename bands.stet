@@ -25,8 +25,11 @@ pub fn find_bands(samples: [Sample], tolerance: Contrast) -> List<Band> {
   claim marks_their_causes(result, samples, tolerance)
   claim is_root_first(result)
   claim every band in result { is_all_overlapped(band.span, samples) }
+  claim every band in result { is_all_alike(band.span, samples) }
   claim result.is_empty() or any line in 1..samples.size {
-    samples[line - 1].layers >= 1 and samples[line].layers >= 1 and not is_level(line, samples)
+    samples[line - 1].layers >= 1
+      and samples[line].layers >= 1
+      and not is_level(line - 1, line, samples)
   }
 
   var bands = List<Band>(), from = 0
@@ -105,6 +108,11 @@ spec fn is_all_overlapped(span: Span, samples: [Sample]) -> Bool {
   every at in span.from..span.to { (samples.get(at)?.layers else 0) >= 2 }
 }
 
+// Whether every segment in the span has the lightenings and the layers of its first.
+spec fn is_all_alike(span: Span, samples: [Sample]) -> Bool {
+  every at in span.from..span.to { is_level(span.from, at, samples) }
+}
+
 spec fn is_begun(line: Int, bands: [Band], samples: [Sample], tolerance: Int) -> Bool {
   not is_caused_by(line, line, samples, tolerance) or any band in bands { band.span.from == line }
 }
@@ -151,21 +159,19 @@ spec fn is_real(band: Band, samples: [Sample], tolerance: Int) -> Bool {
     and (from == 0 or is_edge(from, samples, tolerance))
     and (to == samples.size or is_edge(to, samples, tolerance))
     and (is_overlap_line(from, samples, tolerance) or is_overlap_line(to, samples, tolerance))
-    and every inside in from + 1..to { not is_line(inside, samples, tolerance) }
+    and every inside in from + 1..to { not is_edge(inside, samples, tolerance) }
 }
 
-// Whether a band may begin or end here, because a line shows or an overlap begins or ends.
+// Whether a band may begin or end here, and can't run on, because a line shows or a number changes.
 spec fn is_edge(line: Int, samples: [Sample], tolerance: Int) -> Bool {
-  if not 0 < line < samples.size { return false }
-
-  (a, b) = (samples[line - 1].layers, samples[line].layers)
-  is_line(line, samples, tolerance) or min(a, b) <= 1 < max(a, b)
+  0 < line < samples.size
+    and (is_line(line, samples, tolerance) or not is_level(line - 1, line, samples))
 }
 
-// Whether the two segments that meet here have the same lightenings and the same layers.
-spec fn is_level(line: Int, samples: [Sample]) -> Bool {
-  samples.get(line - 1)?.lightenings == samples.get(line)?.lightenings
-    and samples.get(line - 1)?.layers == samples.get(line)?.layers
+// Whether the segments at `a` and `b` have the same lightenings and the same layers.
+spec fn is_level(a: Int, b: Int, samples: [Sample]) -> Bool {
+  samples.get(a)?.lightenings == samples.get(b)?.lightenings
+    and samples.get(a)?.layers == samples.get(b)?.layers
 }
 
 spec fn is_overlap_line(line: Int, samples: [Sample], tolerance: Int) -> Bool {

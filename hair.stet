@@ -146,6 +146,11 @@ export fn Lock.bands(self, tolerance: Contrast) -> List<Band> {
     every at in band.span.from..band.span.to { layers_in(@history(at)) >= 2 }
   }
 
+  // A band is one overlap, and takes in none of the hair around it.
+  claim every band in result {
+    every at in band.span.from..band.span.to { is_alike(@history(band.span.from), @history(at)) }
+  }
+
   // Exact retouches leave all of the treated hair alike, so they never get a warning.
   claim if every a in 0..@length() {
     every b in 0..@length() {
