@@ -12,7 +12,7 @@ pub type Contrast = Int where 0 <= it <= 255
 pub data Sample { color: Color, lightenings: Size, layers: Size }
 
 // A stretch of hair that stands out because applications overlapped on all of it. It runs from a
-// visible line to the next one, to the end of the overlap or to an end of the lock.
+// visible line to the next one, to an end of the lock or to where its lightenings or layers change.
 pub data Band {
   span: Span,
   // How sharply it stands out, at the sharper of the edges that its overlap explains.
@@ -60,20 +60,20 @@ pub fn find_bands(samples: [Sample], tolerance: Contrast) -> List<Band> {
   bands
 }
 
-// A stretch ends where an overlap does even if no line shows there, or a band would run on into
-// any hair of the same color.
+// A stretch ends where either number changes even if no line shows there, or a band would run on
+// into any hair of the same color.
 fn is_same_stretch(a: Sample, b: Sample, tolerance: Contrast) -> Bool {
-  contrast_of(a.color, b.color) <= tolerance and a.is_overlapped() == b.is_overlapped()
+  contrast_of(a.color, b.color) <= tolerance
+    and a.lightenings == b.lightenings
+    and a.layers == b.layers
 }
-
-fn Sample.is_overlapped(self) -> Bool { @layers >= 2 }
 
 // Returns how much a segment stands out from its neighbor, or 0 if an overlap on it isn't the
 // cause. A line is put down to the side with more lightenings or, if those are level, more layers.
 // One against untreated hair is just regrowth, which every colored lock has.
 fn overlap_contrast(inside: Sample, outside: Sample) -> Contrast {
   is_cause = (inside.lightenings, inside.layers) > (outside.lightenings, outside.layers)
-  is_band = is_cause and inside.is_overlapped() and outside.layers > 0
+  is_band = is_cause and inside.layers >= 2 and outside.layers >= 1
   if is_band { contrast_of(inside.color, outside.color) } else { 0 }
 }
 

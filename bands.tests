@@ -52,9 +52,18 @@ test "regrowth isn't a band, however often the hair beyond it was treated" {
 
 test "a band ends with its overlap, even where no line shows" {
   plain = Size(each(0, 1))
-  expect bands_in([(90, 1), (50, 3), (50, 2), (50, plain)]) == [(1, 3, 40)]
-  expect bands_in([(50, plain), (50, 2), (50, 3), (90, 1)]) == [(1, 3, 40)]
+  expect bands_in([(90, 1), (50, 2), (50, 2), (50, plain)]) == [(1, 3, 40)]
+  expect bands_in([(50, plain), (50, 2), (50, 2), (90, 1)]) == [(1, 3, 40)]
+  expect bands_in([(90, 1), (50, 3), (50, 2), (50, plain)]) == [(1, 2, 40)]
+  expect bands_in([(50, plain), (50, 2), (50, 3), (90, 1)]) == [(2, 3, 40)]
   expect bands_in([(90, 1), (50, 2), (50, plain), (50, 2), (70, 1)]) == [(1, 2, 40), (3, 4, 20)]
+}
+
+test "a band ends where either number rises or falls" {
+  (lightenings, layers): (Size, Size) = each((0, 3), (2, 3), (1, 2), (1, 4))
+  beyond = (u8(50), lightenings, layers)
+  expect lightened_bands_in([(90, 1, 1), (50, 1, 3), beyond]) == [(1, 2, 40)]
+  expect lightened_bands_in([beyond, (50, 1, 3), (90, 1, 1)]) == [(1, 2, 40)]
 }
 
 test "the sharper edge gives the contrast, whichever end it's at" {

@@ -115,8 +115,8 @@ fn layers_in(diary: [Entry]) -> Int {
   applied.size - toners
 }
 
-// Cuts the hair into stretches at its lines and at the ends of its overlaps, and then blames each
-// line on one side or neither.
+// Cuts the hair into stretches at its lines and wherever either number changes, and then blames
+// each line on one side or neither.
 fn Model.bands(self, tolerance: Contrast) -> List<Band> {
   hairs = @segments()
   lightenings = @diaries.map(diary => diary.count(entry => entry.product.action == :lighten))
@@ -126,11 +126,12 @@ fn Model.bands(self, tolerance: Contrast) -> List<Band> {
   for at in 1..hairs.size {
     contrast = [0, 1, 2].map(each => (colors[at][each] - colors[at - 1][each]).abs()).max() else 0
     (near, far) = (layers[at - 1], layers[at])
-    if contrast <= tolerance and (min(near, far) >= 2 or max(near, far) < 2) { continue }
 
     // This is positive if the far side is the cause, and negative if the near side is.
     var lead = lightenings[at] - lightenings[at - 1]
     if lead == 0 { lead = far - near }
+    if contrast <= tolerance and lead == 0 { continue }
+
     is_overlap = contrast > tolerance and min(near, far) >= 1
     edit ended = stretches[stretches.size - 1]
     ended.span = Span { from: ended.span.from, to: at }
