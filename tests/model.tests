@@ -262,6 +262,26 @@ test "a forecast agrees with the model after years of many dyes" {
   }
 }
 
+// Several products share each day here, so toners are common, and so are cuts and breaks among
+// them.
+test "bands agree with the model through busy sittings" {
+  var rng = random.new(each(0..40))
+  nature = Nature { eumelanin: 300, pheomelanin: 200, growth: 1500, damage_limit: each(60, 5000) }
+  var model = Model { nature, diaries: List.filled(40, List<Entry>()) }
+  var lock = Lock.new(nature, 40), marked = 0
+  for _ in 0..30 {
+    days = if rng.below(4) == 0 { 1 + rng.below(3) } else { 0 }
+    appointment = Appointment { day: model.day + days, service: any_service(edit rng) }
+    model.keep(appointment)
+    _ = lock.follow([appointment])
+    bands = model.bands(3)
+    expect lock.bands(3) == bands
+    marked += bands.size
+  }
+
+  expect marked > 0
+}
+
 test "any segment has the model's color" (hair: Segment) {
   expect color_of(hair) == color_shown(hair)
 }

@@ -102,3 +102,51 @@ test "one dye can be a toner on some hair and a second layer on the rest" {
 test "old dye under a lightener is a band all the way to the tip" {
   expect marks(lock_after(visit(0, [copper]) + visit(60, [bleach]))) == [(24, 324, 37)]
 }
+
+test "a product counts even at no strength" {
+  stripe = visit(0, [bleach]) + visit(0, [copper], 100, 110)
+  expect marks(lock_after(stripe)) == []
+
+  // A dye of no strength takes the toner's turn, and a lightener of none is a second lightening.
+  idle = Product { ..each(lilac, bleach), strength: 0 }
+  lock = lock_after(visit(0, [bleach]) + visit(0, [idle, copper], 100, 110))
+  expect marks(lock) == [(100, 110, line_at(lock, 100))]
+}
+
+type Weeks = Int where 1 <= it <= 12
+
+test "exact retouches never leave a band" (products: List<Product>, waits: List<Weeks>) {
+  formula = products.first_items(6).map(product => Product { ..product, harshness: 0 })
+  var calendar = visit(0, formula), day = 0
+  for weeks in waits.first_items(20) {
+    regrowth = (day + 7 * weeks) * 400 / 1000 - day * 400 / 1000
+    day += 7 * weeks
+    calendar += visit(day, [shampoo, shampoo]) + visit(day, formula, 0, regrowth)
+  }
+
+  expect marks(lock_after(calendar)) == []
+}
+
+// README.md gives the next three as limits.
+
+test "a stripe with untreated hair on both sides isn't marked" {
+  lock = lock_after(visit(0, [bleach, bleach], 100, 110))
+  expect marks(lock) == [] and line_at(lock, 100) > 100
+}
+
+test "a patch with soft edges isn't marked" {
+  var calendar = visit(0, [bleach])
+  for step in 0..20 {
+    calendar += visit(1, [Product { ..copper, strength: 30, harshness: 0 }], 100 + step, 150 - step)
+  }
+
+  lock = lock_after(calendar)
+  expect marks(lock) == [] and Int(lock.colors()[99].green) - lock.colors()[125].green > 50
+}
+
+test "a strip that a retouch missed isn't marked, though its neighbors may be" {
+  missed = visit(0, [bleach]) + visit(60, [bleach], 0, 20)
+  expect marks(lock_after(missed)) == []
+  expect marks(lock_after(missed + visit(61, [bleach]))).map(band => (band.0, band.1))
+    == [(0, 20), (24, 324)]
+}

@@ -139,6 +139,34 @@ static void test_single_steps(void) {
   hair_drop_Lock(&lock);
 }
 
+// The roots are bleached 6 mm into the toned lengths, which are then toned twice more.
+static void test_overlap_beside_toner(void) {
+  hair_Product lightener = {{.kind = hair_Action_lighten}, .strength = 700, .harshness = 250};
+  hair_Product lilac = {{.kind = hair_Action_dye, .dye = {{170, 150, 210}, 200, 100}}, .strength = 600, .harshness = 10};
+  hair_Product shampoo = {{.kind = hair_Action_wash}, .strength = 600};
+  hair_Lock lock;
+  hair_Lock_new(&brown, 300, &lock);
+  hair_Lock_treat(&lock, &(hair_Treatment){lightener, {0, hair_tip}});
+  hair_Lock_treat(&lock, &(hair_Treatment){lilac, {0, hair_tip}});
+  for (int day = 5; day <= 55; day += 5) {
+    hair_Lock_grow_until(&lock, day);
+    hair_Lock_treat(&lock, &(hair_Treatment){shampoo, {0, hair_tip}});
+  }
+  hair_Lock_grow_until(&lock, 60);
+  hair_Lock_treat(&lock, &(hair_Treatment){lightener, {0, 30}});
+  for (int coat = 0; coat < 2; coat++) hair_Lock_treat(&lock, &(hair_Treatment){lilac, {30, hair_tip}});
+
+  hair_BandList bands = hair_Lock_bands(&lock, 10);
+  EXPECT(bands.size == 1 && bands.data[0].contrast == 100);
+  EXPECT(bands.data[0].span.from == 24 && bands.data[0].span.to == 30);
+  hair_drop_BandList(&bands);
+
+  hair_SegmentOrNone toned = hair_Lock_segment(&lock, 30);
+  EXPECT(toned.is_some && toned.value.applications == 4);
+  hair_drop_SegmentOrNone(&toned);
+  hair_drop_Lock(&lock);
+}
+
 // Every number that has a range, but for a span's `from`, which test_refusals tries.
 enum {
   EUMELANIN, PHEOMELANIN, GROWTH, LIMIT, LENGTH, DAY, FADE, RESISTANCE, STRENGTH, HARSHNESS, TO, CUT,
@@ -188,6 +216,7 @@ int main(void) {
   test_refusals();
   test_refusal_with_a_heap();
   test_single_steps();
+  test_overlap_beside_toner();
   test_ranges();
   puts("The C tests passed.");
 }
