@@ -162,11 +162,13 @@ export fn Lock.bands(self, tolerance: Contrast) -> List<Band> {
     result.is_empty()
   }
 
-  find_bands(List.filled_by(@length(), at => sample_of(@segments[at], @tallies[at])), tolerance)
+  // Colors take a third as long in a pass of their own.
+  colors = @colors()
+  find_bands(List.filled_by(colors.size, at => sample_of(colors[at], @tallies[at])), tolerance)
 }
 
-fn sample_of(hair: Segment, tally: Tally) -> Sample {
-  Sample { color: color_of(hair), lightenings: tally.lightenings, layers: tally.layers }
+fn sample_of(color: Color, tally: Tally) -> Sample {
+  Sample { color, lightenings: tally.lightenings, layers: tally.layers }
 }
 
 // Returns every treatment that has touched the segment `at` millimeters from the root, oldest
