@@ -26,6 +26,8 @@ pub fn find_bands(samples: [Sample], tolerance: Contrast) -> List<Band> {
   claim is_root_first(result)
   claim every band in result { is_all_overlapped(band.span, samples) }
   claim every band in result { is_all_alike(band.span, samples) }
+
+  // It takes two treated neighbors whose numbers differ to make a band.
   claim result.is_empty() or any line in 1..samples.size {
     samples[line - 1].layers >= 1
       and samples[line].layers >= 1

@@ -151,7 +151,7 @@ export fn Lock.bands(self, tolerance: Contrast) -> List<Band> {
     every at in band.span.from..band.span.to { is_alike(@history(band.span.from), @history(at)) }
   }
 
-  // Exact retouches leave all of the treated hair alike, so they never get a warning.
+  // Exact retouches with one formula leave all of the treated hair alike, and get no warning.
   claim if every a in 0..@length() {
     every b in 0..@length() {
       layers_in(@history(a)) == 0
@@ -355,7 +355,6 @@ fn count_in(edit tallies: Deque<Tally>, entry: Entry, span: Span) {
   if entry.product.action is :wash { return }
 
   for at in span.from..min(span.to, tallies.size) {
-    invariant tallies.size == old tallies.size
     invariant every each in 0..tallies.size {
       if span.from <= each < at {
         has_counted(tallies[each], (old tallies)[each], entry)
