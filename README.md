@@ -75,10 +75,29 @@ It's invented, and is no guide to treating real hair.
   and `strength` times what each dye's `resistance` lets through.
 - Every product adds its `harshness` to the damage of the hair that it touches.
 - Pigments and dyes filter the light together, so differences hardly show in dark hair.
-- A **line** shows where neighboring segments differ by more than your tolerance, out of 255, in red,
-  green or blue. About 10 works well. If both sides have been dyed or lightened, and one at least
-  twice, the side with more applications is a **band**. A tie marks both. A band runs as far as the
-  next line, or until the hair has had fewer than two applications.
+
+## Bands
+
+Two numbers come from each millimeter's history. Washes don't matter to them, and a product counts
+even at no strength.
+
+- Its **lightenings** are the lighteners that it has had.
+- Its **layers** are the dyes and lighteners that it has had, leaving out toners. A dye is a **toner**
+  there if the last dye or lightener before it was a lightener on the same day.
+
+A **line** shows where neighboring segments differ by more than your tolerance, out of 255, in red,
+green or blue. About 10 works well. Its **cause** is the side with more lightenings or, if those are
+level, the side with more layers. If both are level, it marks nothing.
+
+The cause is a **band** if it has at least two layers and the other side has at least one. The other
+side is never a band on account of that line. A band runs from its line to the next one, to an end of
+the lock or to where either number changes, whichever comes first.
+
+**"No bands" doesn't mean that the color is even.** These aren't marked, however much they stand out:
+
+- A stripe with untreated hair on both sides, even if it was bleached twice.
+- A patch with soft edges, where no single millimeter's step is more than the tolerance.
+- A strip that a retouch missed. After an all-over lightening, the hair beside it may be marked.
 
 ## What's proved
 
@@ -94,7 +113,9 @@ It's invented, and is no guide to treating real hair.
 - Given the segments' colors, the bands are exactly those described above, each on the right side
   of its line. They come root first and never overlap, and each has the contrast of the sharper of
   the edges that it caused.
-- Every millimeter in a band has at least two dyes or lighteners in its history.
+- Every millimeter in a band has at least two layers in its own history, and all of one band has the
+  same layers and the same lightenings.
+- If all of a lock's dyed or lightened hair has the same layers and lightenings, it has no bands.
 - `follow` grows, treats and cuts as each appointment says, and returns every break in order.
 - A forecast gives the colors, bands and breaks that following the same calendar does.
 - A calendar is refused exactly when its days are out of order. The refusal names the first
@@ -115,6 +136,7 @@ changed a lock without being its method. There's none today.
   compared with a second formula that has the same invented constants, and with examples of up to a
   thousand dyes.
 - That a hidden band comes back at a lightening, in two examples. It depends on the products.
+- That exact retouches with one formula leave no bands, on generated formulas and calendars.
 - The C interface. test/hosts.sh runs the C tests, the studio and the example above under the
   sanitizers, and then the longest lock that the ranges allow.
 
