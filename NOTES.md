@@ -15,6 +15,10 @@ None.
    two layers in its own history, and all of it has the same layers and the same lightenings.
 9. Every visible line whose cause qualifies is marked on that side, and no band is marked without
    such a line. README.md defines these words.
+10. Following a plan's calendar, on the lock that it was made for, never breaks it. It adds no damage
+    that takes a millimeter into the reserve or further in.
+11. After that calendar, the hair that doesn't match the target is exactly the plan's shortfalls.
+12. Planning leaves the lock alone.
 
 ## Other rules
 - A lock breaks straight after the treatment, and the broken segment is lost with all beyond it.
@@ -30,3 +34,9 @@ None.
 - Two dyes are the same dye if their color, fade and resistance all match.
 - Washes are in a segment's history, but don't count as applications. Every dye or lightener does,
   even a toner or one of no strength.
+- A plan's positions are from the root on the day of the visit.
+- A plan's narrowest width and its reserve have no upper limit, and nor has a formula's total
+  harshness. With a reserve above the lock's limit, only formulas with no harshness are safe.
+- A formula may have no products. It's never chosen, since leaving alone does the same and comes
+  first.
+- Leaving alone is a safe choice, so hair that matched until a wide zone spoiled it is "too narrow".
