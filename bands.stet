@@ -79,7 +79,7 @@ fn overlap_contrast(inside: Sample, outside: Sample) -> Contrast {
   if is_band { contrast_of(inside.color, outside.color) } else { 0 }
 }
 
-fn contrast_of(a: Color, b: Color) -> Contrast {
+pub fn contrast_of(a: Color, b: Color) -> Contrast {
   max(gap(a.red, b.red), max(gap(a.green, b.green), gap(a.blue, b.blue)))
 }
 

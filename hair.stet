@@ -1,7 +1,7 @@
 // Grows locks of hair through months of coloring, washing and cutting. A lock is a row of segments
 // that are each a millimeter long, and every position counts millimeters from the root.
 
-part calendar
+part calendar, plan
 
 must only panic explicitly
 
@@ -9,11 +9,13 @@ import ./bands {
   Band, Contrast, Sample, find_bands, is_root_first, marks_overlaps, marks_their_causes,
 }
 import ./memory { is_alike, is_result_of, is_tally_of, layers_in, lightenings_in }
-import ./product { Color, Permille, Product }
+import ./product { Color, Formula, Permille, Product }
+import ./prospect { rows_for }
 import ./segment { Segment, has_received, untreated }
 import ./shade { color_of }
 import ./span { Span }
 import ./tally { Tally, has_counted }
+import ./zones { Zone, best_zones }
 
 // These three ranges are far beyond any real head. They keep a mistaken number from growing a lock
 // that fills the caller's memory.

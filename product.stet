@@ -27,3 +27,6 @@ pub data Product {
   // The damage that it adds to each segment, in the same units as the lock's limit.
   harshness: Size,
 }
+
+// Products that go on the same hair, in order, on one day.
+pub data Formula { products: [Product] }

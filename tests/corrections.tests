@@ -1,0 +1,151 @@
+// Color corrections that a colorist might ask for, and the plan that each should get.
+
+import ../hair { Appointment, Day, Lock, Nature, PastDay, Plan, Request, Treatment, tip }
+import ../product { Color, Dye, Formula, Permille, Product }
+import ../span { Span }
+import ../zones { Choice }
+
+fn lightener(strength: Permille, harshness: Size) -> Product {
+  Product { action: :lighten, strength, harshness }
+}
+
+const mild = lightener(300, 100)
+const medium = lightener(500, 180)
+const strong = lightener(700, 250)
+
+const copper = Product {
+  action: :dye(Dye { color: Color { red: 150, green: 60, blue: 30 }, fade: 10, resistance: 250 }),
+  strength: 500,
+  harshness: 40,
+}
+
+const gloss = Product {
+  action: :dye(Dye { color: Color { red: 130, green: 100, blue: 70 }, fade: 50, resistance: 100 }),
+  strength: 400,
+  harshness: 0,
+}
+
+const honey = Color { red: 170, green: 127, blue: 82 }
+const amber = Color { red: 180, green: 130, blue: 83 }
+const usual_shelf: List<List<Product>> = [[mild], [medium], [strong], [strong, medium], [gloss]]
+
+fn Lock.plan_for(
+  self,
+  day: Day = 60,
+  target: Color = honey,
+  shelf: [List<Product>] = usual_shelf,
+  narrowest: Int = 5,
+  reserve: Int = 0,
+) -> Plan {
+  formulas = shelf.map(products => Formula { products })
+  @plan(Request { day, target, tolerance: 10, shelf: formulas, narrowest, reserve })
+}
+
+fn visit(day: Day, product: Product, from: Size = 0, to: Size = tip) -> Appointment {
+  Appointment { day, service: :treat(Treatment { product, span: Span { from, to } }) }
+}
+
+fn look(day: Day) -> Appointment { Appointment { day, service: :look } }
+
+fn lock_after(calendar: [Appointment], damage_limit: Size = 1000) -> Lock {
+  var lock = Lock.new(Nature { eumelanin: 500, pheomelanin: 400, growth: 400, damage_limit }, 300)
+  expect lock.follow(calendar).is_empty()
+  lock
+}
+
+fn missed_strip() -> Lock { lock_after([visit(0, strong), visit(60, strong, 0, 18)]) }
+
+fn zones_of(plan: Plan) -> List<(Size, Size, Choice)> {
+  plan.zones.map(zone => (zone.span.from, zone.span.to, zone.choice))
+}
+
+test "a missed strip gets the formula that the rest had" {
+  lock = missed_strip()
+  plan = lock.plan_for()
+  expect zones_of(plan) == [(0, 18, :alone), (18, 24, :formula(2)), (24, 324, :alone)]
+  expect plan.calendar == [visit(60, strong, 18, 24)]
+  expect lock.forecast(plan.calendar, 10).colors == List.filled(324, honey)
+}
+
+test "a plan for a later day treats the new roots too, and leaves the lock alone" {
+  lock = missed_strip()
+  plan = lock.plan_for(day: 90)
+  expect zones_of(plan)
+    == [(0, 12, :formula(2)), (12, 30, :alone), (30, 36, :formula(2)), (36, 336, :alone)]
+  expect lock.day() == 60 and lock == missed_strip()
+}
+
+test "a plan for a past day is refused" {
+  expect missed_strip().plan_for(day: 59) fails PastDay { today: 60 }
+}
+
+test "a wide brush spills toward the tip" {
+  plan = missed_strip().plan_for(narrowest: 8)
+  expect zones_of(plan) == [(0, 18, :alone), (18, 26, :formula(2)), (26, 324, :alone)]
+}
+
+test "roots and old dye can each match, and still show a line between them" {
+  lock = lock_after([visit(0, copper)])
+  plan = lock.plan_for(target: amber)
+  expect zones_of(plan) == [(0, 24, :formula(2)), (24, 324, :formula(3))]
+  expect plan.calendar
+    == [visit(60, strong, 0, 24), visit(60, strong, 24, 324), visit(60, medium, 24, 324)]
+
+  forecast = lock.forecast(plan.calendar, 10)
+  expect forecast.colors
+    == List.filled(24, honey) + List.filled(300, Color { red: 190, green: 134, blue: 85 })
+  expect forecast.bands.map(band => (band.span.from, band.span.to, Int(band.contrast)))
+    == [(24, 324, 20)]
+}
+
+test "a formula may reach the edge of the reserve, and no further" {
+  lock = lock_after([visit(0, copper)])
+  expect lock.plan_for(target: amber, reserve: 530) == lock.plan_for(target: amber)
+
+  plan = lock.plan_for(target: amber, reserve: 531)
+  expect zones_of(plan) == [(0, 324, :formula(2))]
+}
+
+test "a gloss is safe on hair that's already inside the reserve" {
+  lock = lock_after([visit(0, strong), visit(60, strong, 0, 30)])
+  expect lock.segment(each(24, 29))?.damage == 500
+
+  plan = lock.plan_for(reserve: each(600, 1001, Int.max_value()))
+  expect zones_of(plan) == [(0, 24, :alone), (24, 30, :formula(4)), (30, 324, :alone)]
+}
+
+test "of the formulas that match, the first of the gentlest is chosen" {
+  shelf: List<List<Product>> = [[strong], [lightener(660, 200)], [lightener(700, 200)]]
+  plan = lock_after([]).plan_for(day: 0, shelf: shelf)
+  expect zones_of(plan) == [(0, 300, :formula(1))]
+}
+
+test "one zone is better than two that do as well" {
+  shelf: List<List<Product>> = [[lightener(640, 250)], [lightener(690, 250)]]
+  plan = lock_after([visit(0, lightener(100, 0), 100)]).plan_for(day: 0, shelf: shelf)
+  expect zones_of(plan) == [(0, 300, :formula(1))]
+}
+
+test "with nothing to put on, the calendar just looks" {
+  shelf: List<List<Product>> = each([], [[]])
+  plan = missed_strip().plan_for(day: 90, shelf: shelf)
+  expect zones_of(plan) == [(0, 336, :alone)] and plan.calendar == [look(90)]
+}
+
+test "a lock that's shorter than the narrowest width is one zone" {
+  lock = lock_after([Appointment { day: 0, service: :cut(3) }])
+  expect zones_of(lock.plan_for(day: 0, narrowest: each(5, Int.max_value())))
+    == [(0, 3, :formula(2))]
+}
+
+test "a lock with no hair has no zones" {
+  plan = lock_after([Appointment { day: 0, service: :cut(0) }]).plan_for(day: 0)
+  expect plan.zones.is_empty() and plan.calendar == [look(0)]
+}
+
+test "a formula whose harshness adds up past 64 bits is just unsafe" {
+  // The total is 2^64, which would wrap around to no harshness at all.
+  shelf: List<List<Product>> = [[lightener(700, tip)] + List.filled(255, lightener(0, tip))]
+  plan = lock_after([], damage_limit: tip).plan_for(day: 0, shelf: shelf)
+  expect zones_of(plan) == [(0, 300, :alone)]
+}
