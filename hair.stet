@@ -13,6 +13,7 @@ import ./product { Color, Formula, Permille, Product }
 import ./prospect { rows_for }
 import ./segment { Segment, has_received, untreated }
 import ./shade { color_of }
+import ./shortfalls { Shortfall, find_shortfalls }
 import ./span { Span }
 import ./tally { Tally, has_counted }
 import ./zones { Zone, best_zones }

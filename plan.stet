@@ -28,6 +28,8 @@ pub data Plan {
   zones: List<Zone>,
   // An appointment for each product of each zone. If nothing is treated, it just looks on the day.
   calendar: List<Appointment>,
+  // The hair that won't match afterward, root first.
+  shortfalls: List<Shortfall>,
 }
 
 // Plans a visit for the lock as it will be on that day, after growth alone, and leaves it as it is.
@@ -40,7 +42,11 @@ export fn Lock.plan(self, request: Request) -> Plan fails PastDay {
   ceiling = @nature.damage_limit - request.reserve
   rows = rows_for(grown.segments, request.shelf, request.target, ceiling)
   zones = best_zones(rows, request.shelf.size + 1, request.tolerance, request.narrowest)
-  Plan { zones, calendar: calendar_for(zones, request.shelf, request.day) }
+  Plan {
+    zones,
+    calendar: calendar_for(zones, request.shelf, request.day),
+    shortfalls: find_shortfalls(rows, zones, request.tolerance),
+  }
 }
 
 fn calendar_for(zones: [Zone], shelf: [Formula], day: Day) -> List<Appointment> {

@@ -14,6 +14,11 @@ import ./span { Span }
 // `formula` gives a place on the shelf, counting from 0.
 pub type Choice = alone | formula(Size)
 
+// Returns where the choice is in a row. An earlier column wins a tie.
+pub fn Choice.column(self) -> Int {
+  if self is :formula(number) { number + 1 } else { 0 }
+}
+
 pub data Zone { span: Span, choice: Choice }
 
 // The fields are in the order that they matter. Harshness can pass 64 bits on a long lock.

@@ -1,7 +1,9 @@
 // Color corrections that a colorist might ask for, and the plan that each should get.
 
+import ../bands { contrast_of }
 import ../hair { Appointment, Day, Lock, Nature, PastDay, Plan, Request, Treatment, tip }
 import ../product { Color, Dye, Formula, Permille, Product }
+import ../shortfalls { Reason }
 import ../span { Span }
 import ../zones { Choice }
 
@@ -59,11 +61,16 @@ fn zones_of(plan: Plan) -> List<(Size, Size, Choice)> {
   plan.zones.map(zone => (zone.span.from, zone.span.to, zone.choice))
 }
 
+fn shortfalls_of(plan: Plan) -> List<(Size, Size, Reason, Int)> {
+  plan.shortfalls.map(short => (short.span.from, short.span.to, short.reason, Int(short.contrast)))
+}
+
 test "a missed strip gets the formula that the rest had" {
   lock = missed_strip()
   plan = lock.plan_for()
   expect zones_of(plan) == [(0, 18, :alone), (18, 24, :formula(2)), (24, 324, :alone)]
   expect plan.calendar == [visit(60, strong, 18, 24)]
+  expect plan.shortfalls.is_empty()
   expect lock.forecast(plan.calendar, 10).colors == List.filled(324, honey)
 }
 
@@ -82,6 +89,7 @@ test "a plan for a past day is refused" {
 test "a wide brush spills toward the tip" {
   plan = missed_strip().plan_for(narrowest: 8)
   expect zones_of(plan) == [(0, 18, :alone), (18, 26, :formula(2)), (26, 324, :alone)]
+  expect shortfalls_of(plan) == [(24, 26, :too_narrow, 61)]
 }
 
 test "roots and old dye can each match, and still show a line between them" {
@@ -90,6 +98,7 @@ test "roots and old dye can each match, and still show a line between them" {
   expect zones_of(plan) == [(0, 24, :formula(2)), (24, 324, :formula(3))]
   expect plan.calendar
     == [visit(60, strong, 0, 24), visit(60, strong, 24, 324), visit(60, medium, 24, 324)]
+  expect plan.shortfalls.is_empty()
 
   forecast = lock.forecast(plan.calendar, 10)
   expect forecast.colors
@@ -104,6 +113,7 @@ test "a formula may reach the edge of the reserve, and no further" {
 
   plan = lock.plan_for(target: amber, reserve: 531)
   expect zones_of(plan) == [(0, 324, :formula(2))]
+  expect shortfalls_of(plan) == [(24, 324, :too_fragile, 40)]
 }
 
 test "a gloss is safe on hair that's already inside the reserve" {
@@ -112,24 +122,26 @@ test "a gloss is safe on hair that's already inside the reserve" {
 
   plan = lock.plan_for(reserve: each(600, 1001, Int.max_value()))
   expect zones_of(plan) == [(0, 24, :alone), (24, 30, :formula(4)), (30, 324, :alone)]
+  expect plan.shortfalls.is_empty()
 }
 
 test "of the formulas that match, the first of the gentlest is chosen" {
   shelf: List<List<Product>> = [[strong], [lightener(660, 200)], [lightener(700, 200)]]
   plan = lock_after([]).plan_for(day: 0, shelf: shelf)
-  expect zones_of(plan) == [(0, 300, :formula(1))]
+  expect zones_of(plan) == [(0, 300, :formula(1))] and plan.shortfalls.is_empty()
 }
 
 test "one zone is better than two that do as well" {
   shelf: List<List<Product>> = [[lightener(640, 250)], [lightener(690, 250)]]
   plan = lock_after([visit(0, lightener(100, 0), 100)]).plan_for(day: 0, shelf: shelf)
-  expect zones_of(plan) == [(0, 300, :formula(1))]
+  expect zones_of(plan) == [(0, 300, :formula(1))] and plan.shortfalls.is_empty()
 }
 
 test "with nothing to put on, the calendar just looks" {
   shelf: List<List<Product>> = each([], [[]])
   plan = missed_strip().plan_for(day: 90, shelf: shelf)
   expect zones_of(plan) == [(0, 336, :alone)] and plan.calendar == [look(90)]
+  expect shortfalls_of(plan) == [(0, 12, :no_formula, 94), (30, 36, :no_formula, 94)]
 }
 
 test "a lock that's shorter than the narrowest width is one zone" {
@@ -140,7 +152,7 @@ test "a lock that's shorter than the narrowest width is one zone" {
 
 test "a lock with no hair has no zones" {
   plan = lock_after([Appointment { day: 0, service: :cut(0) }]).plan_for(day: 0)
-  expect plan.zones.is_empty() and plan.calendar == [look(0)]
+  expect plan.zones.is_empty() and plan.shortfalls.is_empty() and plan.calendar == [look(0)]
 }
 
 test "a formula whose harshness adds up past 64 bits is just unsafe" {
@@ -148,4 +160,25 @@ test "a formula whose harshness adds up past 64 bits is just unsafe" {
   shelf: List<List<Product>> = [[lightener(700, tip)] + List.filled(255, lightener(0, tip))]
   plan = lock_after([], damage_limit: tip).plan_for(day: 0, shelf: shelf)
   expect zones_of(plan) == [(0, 300, :alone)]
+  expect shortfalls_of(plan) == [(0, 300, :too_fragile, 94)]
+}
+
+test "a shortfall runs across zones, and has the greatest contrast in it" {
+  // Neither half can be brought near enough, and the roots stay further off.
+  lock = lock_after([visit(0, strong, 100), visit(0, strong, 100)])
+  plan = lock.plan_for(day: 0, shelf: [[mild], [Product { ..gloss, strength: 100 }]])
+  expect zones_of(plan) == [(0, 100, :formula(0)), (100, 300, :formula(1))]
+
+  contrasts = lock.forecast(plan.calendar, 10).colors.map(color => contrast_of(color, honey))
+  expect contrasts[0] > contrasts[100] > 10
+  expect shortfalls_of(plan) == [(0, 300, :no_formula, contrasts[0])]
+}
+
+test "one worn millimeter keeps a formula off the sound hair around it" {
+  // The wash does nothing but damage. The 3 mm at the root are too few for a zone of their own.
+  lock = lock_after([visit(0, Product { action: :wash, strength: 0, harshness: 950 }, 3, 4)])
+  plan = lock.plan_for(day: 0)
+  expect zones_of(plan) == [(0, 5, :alone), (5, 300, :formula(2))]
+  expect shortfalls_of(plan)
+    == [(0, 3, :too_narrow, 94), (3, 4, :too_fragile, 94), (4, 5, :too_narrow, 94)]
 }
