@@ -3,12 +3,14 @@
 
 import random
 import ../bands { Band, Contrast }
-import ../hair { Appointment, Breakage, Entry, Lock, Nature, Service, Treatment }
-import ../product { Action, Color, Dye, Permille, Product }
+import ../hair { Appointment, Breakage, Entry, Lock, Nature, Plan, Request, Service, Treatment }
+import ../product { Action, Color, Dye, Formula, Permille, Product }
 import ../samples { direct_red, permanent_black }
 import ../segment { Deposit, Segment }
 import ../shade { color_of }
+import ../shortfalls { Reason, Shortfall }
 import ../span { Span }
+import ../zones { Choice, Zone }
 
 type Model {
   nature: Nature,
@@ -147,6 +149,98 @@ fn Model.bands(self, tolerance: Contrast) -> List<Band> {
 
 fn Model.segments(self) -> List<Segment> { List.filled_by(@diaries.size, at => @segment(at)) }
 
+fn distance(a: Color, b: Color) -> Int {
+  [0, 1, 2].map(each => (primaries(a)[each] - primaries(b)[each]).abs()).max() else 0
+}
+
+// What a choice would do to one millimeter.
+data Trial { contrast: Int, harshness: Int, is_safe: Bool }
+
+fn Model.trial(self, at: Size, products: [Product], request: Request) -> Trial {
+  diary = @diaries[at] + products.map(product => Entry { day: @day, product })
+  after = Model { nature: @nature, diaries: [diary] }.segment(0)
+  harshness = products.sum(product => product.harshness)
+  Trial {
+    contrast: distance(color_shown(after), request.target),
+    harshness,
+    is_safe: harshness == 0 or after.damage + request.reserve <= @nature.damage_limit,
+  }
+}
+
+// Returns each millimeter's choice, where -1 leaves it alone. From each position it tries every
+// first zone, before the best plan for the rest, and compares whole plans by the four rules.
+fn best_picks(trials: [List<Trial>], request: Request) -> List<Int> {
+  var best = Map<Int, (Int, Int, Int, List<Int>)>()
+  best[trials.size] = (0, 0, 0, [])
+  for from in reverse 0..trials.size {
+    var plans = List<(Int, Int, Int, List<Int>)>()
+    for pick in -1..request.shelf.size {
+      var miss = 0, harshness = 0
+      for to in from + 1..=trials.size {
+        trial = trials[to - 1][pick + 1]
+        if not trial.is_safe { break }
+
+        miss += max(trial.contrast - request.tolerance, 0)
+        harshness += trial.harshness
+        is_wide = to - from >= request.narrowest or to - from == trials.size
+        if is_wide and best.get(to) is some(rest) {
+          plans.push(
+            (miss + rest.0, harshness + rest.1, 1 + rest.2, List.filled(to - from, pick) + rest.3)
+          )
+        }
+      }
+    }
+
+    if plans.min() is some(plan) { best[from] = plan }
+  }
+
+  (best.get(0) else panic("hair can always be left alone")).3
+}
+
+// The model has to have reached the request's day.
+fn Model.plan(self, request: Request) -> Plan {
+  trials = List.filled_by(@diaries.size, at => {
+    [@trial(at, [], request)] + request.shelf.map(formula => @trial(at, formula.products, request))
+  })
+
+  picks = best_picks(trials, request)
+  positions = List.filled_by(picks.size, at => at)
+  var plan = Plan { zones: [], calendar: [], shortfalls: [] }
+  for run in positions.chunks_by(at => picks[at]) {
+    (pick, span) = (picks[run[0]], Span { from: run[0], to: run[0] + run.size })
+    plan.zones.push(Zone { span, choice: if pick < 0 { Choice.alone } else { :formula(pick) } })
+    if pick < 0 { continue }
+
+    for product in request.shelf[pick].products {
+      plan.calendar.push(Appointment { day: @day, service: :treat(Treatment { product, span }) })
+    }
+  }
+
+  if plan.calendar.is_empty() { plan.calendar = [Appointment { day: @day, service: :look }] }
+
+  contrasts = positions.map(at => trials[at][picks[at] + 1].contrast)
+  reasons = positions.map(at => reason_for(contrasts[at], trials[at], request.tolerance))
+  for run in positions.chunks_by(at => reasons[at]) {
+    reason = reasons[run[0]] else continue
+    span = Span { from: run[0], to: run[0] + run.size }
+    plan.shortfalls.push(Shortfall {
+      span,
+      reason,
+      contrast: run.map(at => contrasts[at]).max() else 0,
+    })
+  }
+
+  plan
+}
+
+fn reason_for(contrast: Int, trials: [Trial], tolerance: Int) -> Reason? {
+  if contrast <= tolerance { return none }
+
+  matches = trials.filter(trial => trial.contrast <= tolerance)
+  if matches.is_empty() { return :no_formula }
+  if matches.any(trial => trial.is_safe) { :too_narrow } else { :too_fragile }
+}
+
 // The numbers are small and there are two dyes, so that treatments often overlap and break the
 // lock.
 type Few = Int where 0 <= it <= 30
@@ -284,4 +378,66 @@ test "bands agree with the model through busy sittings" {
 
 test "any segment has the model's color" (hair: Segment) {
   expect color_of(hair) == color_shown(hair)
+}
+
+// Some products do no damage, and a formula may be empty.
+fn any_formula(edit rng: random.Rng) -> List<Product> {
+  var products = List<Product>()
+  for _ in 0..rng.below(4) {
+    :treat(treatment) = any_service(edit rng) else continue
+    products.push(Product { ..treatment.product, harshness: 10 * rng.below(3) })
+  }
+
+  products
+}
+
+// Plans for a lock with a random past. The plan has to be the model's, and do just what it says.
+fn checked_plan(seed: Int) -> Plan {
+  var rng = random.new(seed)
+  nature = Nature { eumelanin: 300, pheomelanin: 200, growth: 500, damage_limit: 90 }
+  var model = Model { nature, diaries: List.filled(50, List<Entry>()) }
+  var lock = Lock.new(nature, 50)
+  for _ in 0..rng.below(14) {
+    appointment = Appointment { day: model.day + rng.below(4), service: any_service(edit rng) }
+    model.keep(appointment)
+    _ = lock.follow([appointment])
+  }
+
+  model.keep(Appointment { day: model.day + rng.below(10), service: :look })
+  formulas = List.filled_by(rng.below(12), _ => any_formula(edit rng))
+
+  // The target is a color that some of the hair has, so that some of it matches.
+  before = model.segments()
+  request = Request {
+    day: model.day,
+    target: color_shown(before[rng.below(before.size)]),
+    tolerance: rng.below(40),
+    shelf: formulas.map(products => Formula { products }),
+    narrowest: 1 + rng.below(4) * rng.below(10),
+    reserve: rng.below(100),
+  }
+
+  plan = lock.plan(request)
+  expect plan == model.plan(request)
+
+  expect lock.follow(plan.calendar).is_empty() and lock.length() == before.size
+  for at, color in lock.colors() {
+    damage = lock.segment(at)?.damage else panic("nothing broke")
+    expect damage == before[at].damage or damage + request.reserve <= nature.damage_limit
+
+    is_short = plan.shortfalls.any(short => short.span.from <= at < short.span.to)
+    expect is_short == (distance(color, request.target) > request.tolerance)
+  }
+
+  plan
+}
+
+test "plans agree with the model, and keep their word when they're followed" {
+  plans = List.filled_by(400, seed => checked_plan(seed))
+
+  // The draws have to reach the harder cases.
+  expect plans.count(plan => plan.zones.size >= 3) >= 20
+  for reason in Reason.all {
+    expect plans.count(plan => plan.shortfalls.any(short => short.reason == reason)) >= 20
+  }
 }
