@@ -3,7 +3,7 @@
 #include "expect.h"
 #include "hair.h"
 
-enum { LAST_DAY = 36525 };
+enum { LAST_DAY = 36525, FORMULAS = 50 };
 
 static const hair_Product shampoo = {{.kind = hair_Action_wash}, .strength = 600, .harshness = 1};
 static const hair_Product bleach = {{.kind = hair_Action_lighten}, .strength = 800, .harshness = 380};
@@ -22,6 +22,62 @@ static void book(int day, hair_Product product, int64_t to) {
 
 static void report_time(const char *what, clock_t start) {
   printf("%s took %.2f s.\n", what, (double)(clock() - start) / CLOCKS_PER_SEC);
+}
+
+static hair_Product shade(int number, int strength) {
+  hair_Dye made = {.color = {250 - 3 * number, 100 + 2 * number, 40 + number}, .fade = 5, .resistance = 250};
+  return (hair_Product){{.kind = hair_Action_dye, .dye = made}, .strength = strength, .harshness = 1};
+}
+
+// Plans with 50 formulas of three products each, and returns the number of zones.
+static size_t time_plan(const char *what, const hair_Lock *lock, int64_t narrowest) {
+  hair_Product products[FORMULAS][3];
+  hair_Formula shelf[FORMULAS];
+  for (int i = 0; i < FORMULAS; i++) {
+    products[i][0] = (hair_Product){{.kind = hair_Action_lighten}, .strength = 20 * i, .harshness = 5 * i};
+    products[i][1] = shampoo;
+    products[i][2] = shade(i, 50);
+    shelf[i] = (hair_Formula){{products[i], 3}};
+  }
+
+  hair_Request request = {
+    .day = hair_Lock_day(lock), .target = {170, 127, 82}, .tolerance = 3, .shelf = {shelf, FORMULAS},
+    .narrowest = narrowest, .reserve = 100,
+  };
+  clock_t start = clock();
+  hair_PlanOrPastDay plan = hair_Lock_plan(lock, &request);
+  printf("With zones of %d mm or more, ", (int)narrowest);
+  report_time(what, start);
+
+  EXPECT(plan.kind == hair_PlanOrPastDay_ok);
+  int64_t reached = 0;
+  for (size_t i = 0; i < plan.ok.zones.size; i++) {
+    hair_Span span = plan.ok.zones.data[i].span;
+    EXPECT(span.from == reached && span.to - span.from >= narrowest);
+    reached = span.to;
+  }
+  EXPECT(reached == hair_Lock_length(lock));
+
+  size_t zones = plan.ok.zones.size;
+  hair_drop_Plan(&plan.ok);
+  return zones;
+}
+
+// A 10 m lock with 50 dyes along all of it, on which no millimeter is like the next.
+static void test_long_plans(void) {
+  hair_Nature nature = {.eumelanin = 500, .pheomelanin = 400, .growth = 400, .damage_limit = 1000};
+  hair_Lock lock;
+  hair_Lock_new(&nature, 10000, &lock);
+  for (int i = 0; i < 50; i++) hair_Lock_treat(&lock, &(hair_Treatment){shade(i, 10), {0, hair_tip}});
+  for (int at = 0; at < 10000; at++) {
+    hair_Product lightener = {{.kind = hair_Action_lighten}, .strength = at * 7 % 900, .harshness = at % 700};
+    hair_Lock_treat(&lock, &(hair_Treatment){lightener, {at, at + 1}});
+  }
+
+  EXPECT(time_plan("a plan for 10 m", &lock, 1) > 1000);
+  EXPECT(time_plan("a plan for 10 m", &lock, 50) > 50);
+  EXPECT(time_plan("a plan for 10 m", &lock, 3000) <= 3);
+  hair_drop_Lock(&lock);
 }
 
 // A century of the fastest growth. Each month has a wash, and a retouch that overlaps by 10 mm.
@@ -51,8 +107,10 @@ static void test_longest_lock(void) {
   EXPECT(today.kind == hair_ForecastOrOutOfOrder_ok);
   EXPECT(today.ok.colors.size == 375250 && today.ok.bands.size == 1218);
   hair_drop_Forecast(&today.ok);
-  hair_drop_Lock(&lock);
   report_time("The longest lock", start);
+
+  EXPECT(time_plan("its plan", &lock, 5) > 1);
+  hair_drop_Lock(&lock);
 }
 
 // Three years of daily washes and six-weekly retouches, on each of 1000 locks.
@@ -79,4 +137,5 @@ static void test_many_locks(void) {
 int main(void) {
   test_longest_lock();
   test_many_locks();
+  test_long_plans();
 }

@@ -167,7 +167,85 @@ static void test_overlap_beside_toner(void) {
   hair_drop_Lock(&lock);
 }
 
-// Every number that has a range, but for a span's `from`, which test_refusals tries.
+// A retouch missed 18 to 24 mm, and the brush is 8 mm wide.
+static void test_plan(void) {
+  hair_Product mild = {{.kind = hair_Action_lighten}, .strength = 300, .harshness = 100};
+  hair_Product strong = {{.kind = hair_Action_lighten}, .strength = 700, .harshness = 250};
+  hair_Lock lock;
+  hair_Lock_new(&brown, 300, &lock);
+  hair_Lock_treat(&lock, &(hair_Treatment){strong, {0, hair_tip}});
+  hair_Lock_grow_until(&lock, 60);
+  hair_Lock_treat(&lock, &(hair_Treatment){strong, {0, 18}});
+
+  hair_Formula shelf[] = {{{&mild, 1}}, {{NULL, 0}}, {{&strong, 1}}};
+  hair_Request request = {
+    .day = 60, .target = {170, 127, 82}, .tolerance = 10, .shelf = {shelf, 3}, .narrowest = 8, .reserve = 0,
+  };
+  hair_PlanOrPastDay plan = hair_Lock_plan(&lock, &request);
+  EXPECT(plan.kind == hair_PlanOrPastDay_ok && plan.ok.zones.size == 3);
+  EXPECT(plan.ok.zones.data[0].choice.kind == hair_Choice_alone);
+  hair_Zone strip = plan.ok.zones.data[1];
+  EXPECT(strip.span.from == 18 && strip.span.to == 26);
+  EXPECT(strip.choice.kind == hair_Choice_formula && strip.choice.formula == 2);
+
+  EXPECT(plan.ok.shortfalls.size == 1);
+  hair_Shortfall spill = plan.ok.shortfalls.data[0];
+  EXPECT(spill.span.from == 24 && spill.span.to == 26);
+  EXPECT(spill.reason == hair_Reason_too_narrow && spill.contrast == 61);
+
+  hair_AppointmentSlice calendar = {plan.ok.calendar.data, plan.ok.calendar.size};
+  hair_BreakageListOrOutOfOrder breaks = hair_Lock_follow(&lock, calendar);
+  EXPECT(calendar.size == 1 && breaks.kind == hair_BreakageListOrOutOfOrder_ok && breaks.ok.size == 0);
+  hair_drop_BreakageList(&breaks.ok);
+  hair_drop_Plan(&plan.ok);
+
+  hair_ColorList colors = hair_Lock_colors(&lock);
+  EXPECT(colors.data[18].red == 170 && colors.data[18].green == 127 && colors.data[18].blue == 82);
+  hair_drop_ColorList(&colors);
+
+  request.day = 59;
+  plan = hair_Lock_plan(&lock, &request);
+  EXPECT(plan.kind == hair_PlanOrPastDay_failed && plan.failed.today == 60);
+  hair_drop_Lock(&lock);
+}
+
+static bool is_planned(hair_Request request) {
+  hair_Lock lock;
+  hair_Lock_new(&brown, 100, &lock);
+  hair_PlanOrPastDay plan;
+  bool accepted = hair_try_Lock_plan(NULL, &lock, &request, &plan) == hair_RETURNED;
+  if (accepted) {
+    EXPECT(plan.kind == hair_PlanOrPastDay_ok);
+    hair_drop_Plan(&plan.ok);
+  }
+  hair_drop_Lock(&lock);
+  return accepted;
+}
+
+static void test_request_ranges(void) {
+  hair_Product products[] = {
+    {{.kind = hair_Action_lighten}, .strength = 1000, .harshness = hair_tip},
+    {{.kind = hair_Action_lighten}, .strength = 1001},
+  };
+  hair_Formula shelf[] = {{{products, 1}}, {{products, 2}}};
+  EXPECT(is_planned((hair_Request){.narrowest = 1}));
+  EXPECT(is_planned((hair_Request){
+    .day = 36525, .tolerance = 255, .shelf = {shelf, 1}, .narrowest = INT64_MAX, .reserve = INT64_MAX,
+  }));
+
+  hair_Request bad[] = {
+    {.narrowest = 0},
+    {.narrowest = 1, .day = -1},
+    {.narrowest = 1, .day = 36526},
+    {.narrowest = 1, .tolerance = -1},
+    {.narrowest = 1, .tolerance = 256},
+    {.narrowest = 1, .reserve = -1},
+    {.narrowest = 1, .shelf = {shelf, 2}},
+  };
+  for (size_t i = 0; i < sizeof bad / sizeof *bad; i++) EXPECT(!is_planned(bad[i]));
+}
+
+// Every number that has a range, but for a request's and a span's `from`, which are tried above.
 enum {
   EUMELANIN, PHEOMELANIN, GROWTH, LIMIT, LENGTH, DAY, FADE, RESISTANCE, STRENGTH, HARSHNESS, TO, CUT,
   TOLERANCE, NUMBERS,
@@ -217,6 +295,8 @@ int main(void) {
   test_refusal_with_a_heap();
   test_single_steps();
   test_overlap_beside_toner();
+  test_plan();
+  test_request_ranges();
   test_ranges();
   puts("The C tests passed.");
 }
