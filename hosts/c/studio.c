@@ -4,7 +4,7 @@
 #include <stdlib.h>
 #include "hair.h"
 
-enum { TOLERANCE = 10, PIXELS_PER_MM = 2, MARGIN = 20, ROW_HEIGHT = 84, SWATCH_HEIGHT = 36, ROWS = 8 };
+enum { TOLERANCE = 10, PIXELS_PER_MM = 2, MARGIN = 20, ROW_HEIGHT = 84, SWATCH_HEIGHT = 36, ROWS = 9 };
 
 static const hair_Product shampoo = {{.kind = hair_Action_wash}, .strength = 600, .harshness = 1};
 static const hair_Product bleach = {{.kind = hair_Action_lighten}, .strength = 800, .harshness = 380};
@@ -94,6 +94,41 @@ static void keep(const char *title, hair_Lock *lock, Calendar *calendar) {
   calendar->size = 0;
 }
 
+// Shows what the best plan would do to the lock, and then what goes where. `names` has one for each formula.
+static void correct(const char *title, const hair_Lock *lock, const hair_Request *request, const char **names) {
+  static const char *reasons[] = {
+    [hair_Reason_too_narrow] = "too narrow to paint",
+    [hair_Reason_too_fragile] = "too fragile",
+    [hair_Reason_no_formula] = "no formula would match",
+  };
+
+  hair_PlanOrPastDay plan = hair_Lock_plan(lock, request);
+  if (plan.kind == hair_PlanOrPastDay_failed) {
+    fprintf(stderr, "%s: it's already day %d\n", title, (int)plan.failed.today);
+    exit(1);
+  }
+
+  static Calendar calendar;
+  calendar.size = 0;
+  for (size_t i = 0; i < plan.ok.calendar.size; i++) {
+    book(&calendar, plan.ok.calendar.data[i].day, plan.ok.calendar.data[i].service);
+  }
+  preview(title, lock, &calendar);
+
+  for (size_t i = 0; i < plan.ok.zones.size; i++) {
+    hair_Zone zone = plan.ok.zones.data[i];
+    printf("  a zone from %d to %d mm: %s\n", (int)zone.span.from, (int)zone.span.to,
+           zone.choice.kind == hair_Choice_alone ? "leave it alone" : names[zone.choice.formula]);
+  }
+
+  for (size_t i = 0; i < plan.ok.shortfalls.size; i++) {
+    hair_Shortfall shortfall = plan.ok.shortfalls.data[i];
+    printf("  a shortfall from %d to %d mm, with a contrast of %d: %s\n", (int)shortfall.span.from,
+           (int)shortfall.span.to, (int)shortfall.contrast, reasons[shortfall.reason]);
+  }
+  hair_drop_Plan(&plan.ok);
+}
+
 // ---- The clients ----
 
 // Ada's retouches each ran 6 mm into the last one, and nobody could tell.
@@ -116,6 +151,16 @@ static void ada(void) {
 
   book_treatment(&calendar, 1095, bleach, 0, hair_tip);
   preview("Ada if she went blond today", &lock, &calendar);
+
+  // That would leave her striped, so she settles for the auburn that most of the old dye lifts to.
+  hair_Product booster = {{.kind = hair_Action_lighten}, .strength = 130, .harshness = 100};
+  hair_Product boosted[] = {bleach, booster}, glossed[] = {bleach, dye((hair_Color){150, 80, 50}, 520, 50, 100, 0)};
+  hair_Formula shelf[] = {{{&bleach, 1}}, {{boosted, 2}}, {{glossed, 2}}};
+  const char *names[] = {"bleach", "bleach and a booster", "bleach and a gloss"};
+  hair_Request request = {
+    .day = 1095, .target = {120, 64, 33}, .tolerance = TOLERANCE, .shelf = {shelf, 3}, .narrowest = 5, .reserve = 100,
+  };
+  correct("Ada if she had a correction to auburn", &lock, &request, names);
   hair_drop_Lock(&lock);
 }
 
