@@ -1,7 +1,7 @@
 // Grows locks of hair through months of coloring, washing and cutting. A lock is a row of segments
 // that are each a millimeter long, and every position counts millimeters from the root.
 
-part calendar, plan
+part calendar, plan, proofs/plan
 
 must only panic explicitly
 
@@ -10,13 +10,19 @@ import ./bands {
 }
 import ./memory { is_alike, is_result_of, is_tally_of, layers_in, lightenings_in }
 import ./product { Color, Formula, Permille, Product }
-import ./prospect { rows_for }
+import ./prospect {
+  Row, distance, harshness_at, harshness_of, is_safe_harshness, leaves_contrast, products_in,
+  rows_for,
+}
 import ./segment { Segment, has_received, untreated }
 import ./shade { color_of }
-import ./shortfalls { Shortfall, find_shortfalls }
+import ./shortfalls { Shortfall, are_shortfalls, contrast_left, find_shortfalls }
 import ./span { Span }
 import ./tally { Tally, has_counted }
-import ./zones { Zone, best_zones }
+import ./zones {
+  Zone, are_best, best_zones, column_at, column_of, covers, every_choice_is_safe,
+  zone_has_its_column,
+}
 
 // These three ranges are far beyond any real head. They keep a mistaken number from growing a lock
 // that fills the caller's memory.

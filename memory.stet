@@ -15,12 +15,51 @@ pub spec fn is_result_of(
   eumelanin: Permille,
   pheomelanin: Permille,
 ) -> Bool {
+  is_colored_by(hair, past, eumelanin, pheomelanin)
+    and hair.applications == past.count(product => product.action is not :wash)
+    and hair.damage == past.sum(product => product.harshness)
+}
+
+// The same, for just its pigment and its dyes.
+pub spec fn is_colored_by(
+  hair: Segment,
+  past: [Product],
+  eumelanin: Permille,
+  pheomelanin: Permille,
+) -> Bool {
   hair.eumelanin == eumelanin_left(eumelanin * 1000, past)
     and hair.pheomelanin == pheomelanin_left(pheomelanin * 1000, past)
     and dyes_in(hair.deposits) == dyes_used(past)
     and (every dye: Dye { load_of(hair.deposits, dye) == load_left(dye, past) })
-    and hair.applications == past.count(product => product.action is not :wash)
-    and hair.damage == past.sum(product => product.harshness)
+}
+
+// A history settles all that a segment's color depends on.
+pub proof fn same_past_same_color(
+  a: Segment,
+  b: Segment,
+  past: [Product],
+  eumelanin: Permille,
+  pheomelanin: Permille,
+) {
+  require is_colored_by(a, past, eumelanin, pheomelanin),
+    is_colored_by(b, past, eumelanin, pheomelanin)
+
+  claim a.eumelanin == b.eumelanin and a.pheomelanin == b.pheomelanin and a.deposits == b.deposits
+
+  prove a.deposits.size == b.deposits.size
+  prove every at in 0..a.deposits.size {
+    a.deposits[at].dye == dyes_used(past)[at] and b.deposits[at].dye == dyes_used(past)[at]
+  }
+
+  prove every at in 0..a.deposits.size {
+    load_of(a.deposits, a.deposits[at].dye) == a.deposits[at].load
+  }
+
+  prove every at in 0..a.deposits.size {
+    load_of(b.deposits, b.deposits[at].dye) == b.deposits[at].load
+  }
+
+  prove every at in 0..a.deposits.size { a.deposits[at] == b.deposits[at] }
 }
 
 spec fn eumelanin_left(natural: Int, past: [Product]) -> Int {
@@ -34,6 +73,10 @@ spec fn pheomelanin_left(natural: Int, past: [Product]) -> Int {
 }
 
 spec fn dyes_used(past: [Product]) -> [Dye] {
+  claim every later in 0..result.size {
+    every earlier in 0..later { result[earlier] != result[later] }
+  }
+
   last = past.last() else return []
   dyes_after(dyes_used(past[..past.size - 1]), last)
 }

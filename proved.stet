@@ -1,7 +1,8 @@
 // Rules that take several calls to state.
 
 import ./bands { Contrast }
-import ./hair { Appointment, Lock, tip }
+import ./hair { Appointment, Lock, Request, limit_of, tip }
+import ./prospect { distance }
 import ./segment { Segment }
 import ./shade { color_of }
 
@@ -14,6 +15,40 @@ pub fn forecast_comes_true(edit lock: Lock, calendar: [Appointment], tolerance: 
   forecast.breaks == breaks
     and forecast.colors == lock.colors()
     and forecast.bands == lock.bands(tolerance)
+}
+
+// Following a plan never breaks the lock, and adds no damage that ends up inside the reserve.
+pub fn plan_does_no_harm(edit lock: Lock, request: Request) -> ProofOnly<Bool> {
+  claim if request.day >= old lock.day() { succeeds and result }
+
+  var untouched = copy lock
+  untouched.grow_until(request.day)
+  plan = lock.plan(request)
+  breaks = lock.follow(plan.calendar)
+  proof_only(
+    breaks.is_empty() and lock.length() == untouched.length() and every at in 0..lock.length() {
+      lock.segment(at) is some(after)
+        and untouched.segment(at) is some(before)
+        and (after.damage == before.damage or after.damage + request.reserve <= limit_of(lock))
+    }
+  )
+}
+
+// After a plan's calendar, the hair that doesn't match is exactly its shortfalls.
+pub fn shortfalls_come_true(edit lock: Lock, request: Request) -> ProofOnly<Bool> {
+  claim if request.day >= old lock.day() { succeeds and result }
+
+  plan = lock.plan(request)
+  _ = lock.follow(plan.calendar)
+  colors = lock.colors()
+  proof_only(
+    (every short in plan.shortfalls { short.span.to <= colors.size })
+      and every at,
+    color in colors {
+      (distance(color, request.target) > request.tolerance)
+        == any short in plan.shortfalls { short.span.from <= at < short.span.to }
+    },
+  )
 }
 
 // A cut leaves the color of every millimeter that remains.
