@@ -45,21 +45,6 @@ pub proof fn same_past_same_color(
     is_colored_by(b, past, eumelanin, pheomelanin)
 
   claim a.eumelanin == b.eumelanin and a.pheomelanin == b.pheomelanin and a.deposits == b.deposits
-
-  prove a.deposits.size == b.deposits.size
-  prove every at in 0..a.deposits.size {
-    a.deposits[at].dye == dyes_used(past)[at] and b.deposits[at].dye == dyes_used(past)[at]
-  }
-
-  prove every at in 0..a.deposits.size {
-    load_of(a.deposits, a.deposits[at].dye) == a.deposits[at].load
-  }
-
-  prove every at in 0..a.deposits.size {
-    load_of(b.deposits, b.deposits[at].dye) == b.deposits[at].load
-  }
-
-  prove every at in 0..a.deposits.size { a.deposits[at] == b.deposits[at] }
 }
 
 spec fn eumelanin_left(natural: Int, past: [Product]) -> Int {

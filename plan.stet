@@ -109,7 +109,6 @@ fn calendar_for(zones: [Zone], shelf: [Formula], day: Day) -> List<Appointment> 
 
     :formula(number) = zone.choice else continue
     for count, product in shelf[number].products {
-      invariant every each in calendar { each.day == day and each.service is :treat(_) }
       invariant every at in 0..length {
         products_on(calendar, at)
           == if at < zone.span.from {

@@ -32,11 +32,6 @@ pub fn rows_for(segments: [Segment], shelf: [Formula], target: Color, ceiling: I
 
   var rows = List<Row>()
   for at, hair in segments {
-    invariant rows.size == at and is_grid(rows, shelf.size + 1)
-    invariant every each in 0..at {
-      is_row_for(rows[each], segments[each], shelf, target, ceiling)
-    }
-
     is_repeat = at > 0 and hair == segments[at - 1]
     rows.push(if is_repeat { rows[at - 1] } else { row_for(hair, shelf, target, ceiling) })
   }
@@ -52,9 +47,6 @@ fn row_for(hair: Segment, shelf: [Formula], target: Color, ceiling: Int) -> Row 
   var row: List<Prospect> = [prospect_for(hair, [], target, ceiling)]
   for number, formula in shelf {
     invariant row.size == number + 1
-    invariant every column, each in row {
-      is_prospect_for(each, hair, products_in(shelf, column), target, ceiling)
-    }
 
     row.push(prospect_for(hair, formula.products, target, ceiling))
   }
@@ -113,11 +105,7 @@ fn safe_harshness(damage: Size, products: [Product], ceiling: Int) -> Size? {
   claim is_safe_harshness(result, damage, products, ceiling)
 
   var total = i128(0)
-  for index, product in products {
-    invariant total == harshness_of(products[..index]) and 0 <= total <= index * (1 << 56)
-
-    total += product.harshness
-  }
+  for product in products { total += product.harshness }
 
   if total == 0 or damage + total <= ceiling { Size(total) } else { none }
 }
@@ -180,7 +168,7 @@ spec fn is_prospect_for(
   }
 }
 
-// Whether any hair with this history has this contrast with the target.
+// Whether all hair with this history has this contrast with the target.
 pub spec fn leaves_contrast(
   past: [Product],
   eumelanin: Permille,

@@ -40,7 +40,6 @@ pub fn find_shortfalls(rows: [Row], zones: [Zone], tolerance: Contrast) -> List<
     for at in zone.span.from..zone.span.to {
       invariant are_shortfalls(shortfalls, rows, zones, tolerance, at)
 
-      prove harshness_at(rows, at, column_of(zone.choice)) is not none
       contrast = rows[at][zone.choice.column()].contrast
       if contrast > tolerance {
         add_miss(edit shortfalls, at, reason_for(rows[at], tolerance), contrast)

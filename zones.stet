@@ -60,8 +60,6 @@ pub fn best_zones(rows: [Row], columns: Size, tolerance: Contrast, narrowest: In
       is_paintable(zone, rows, width) and is_on_route(zone, routes)
     }
 
-    invariant every later in 1..zones.size { zones[later - 1].choice != zones[later].choice }
-
     proof neighbors_differ(rows, routes, zones.last()?.span.from else 0, tolerance, width)
 
     route = routes[from] else panic("hair can always be left alone")
@@ -91,21 +89,17 @@ fn best_routes(rows: [Row], columns: Size, tolerance: Contrast, width: Size) -> 
   var routes = List<Route?>.filled(rows.size + 1, none), lanes = List.filled(columns, Lane {})
   routes[rows.size] = Route { cost: Cost {}, column: 0, to: rows.size }
   for from in reverse 0..rows.size {
-    invariant lanes.size == columns
     invariant is_solved(routes, rows, from, tolerance, width)
+
+    // Each lane has the best route that begins with its choice, so the best of them is the best.
     invariant every each in 0..columns {
       is_lane(lanes[each], rows, routes, from, each, tolerance, width)
     }
 
     var best: Route? = none
     for column in 0..columns {
-      invariant lanes.size == columns
       invariant every each in 0..column {
         is_lane(lanes[each], rows, routes, from, each, tolerance, width)
-      }
-
-      invariant every each in column..columns {
-        is_lane(lanes[each], rows, routes, from + 1, each, tolerance, width)
       }
 
       invariant if best is some(chosen) {

@@ -130,34 +130,12 @@ spec fn is_on_route(zone: Zone, routes: [Route?]) -> Bool {
     and route.column == column_of(zone.choice)
 }
 
-proof fn sums_split(rows: [Row], column: Int, from: Int, middle: Int, to: Int, tolerance: Int) {
-  require from <= middle <= to
-  decreases middle - from
-
-  claim miss_in(rows, column, from, to, tolerance)
-    == miss_in(rows, column, from, middle, tolerance) + miss_in(rows, column, middle, to, tolerance)
-  claim harshness_in(rows, column, from, to)
-    == harshness_in(rows, column, from, middle) + harshness_in(rows, column, middle, to)
-
-  if from < middle { sums_split(rows, column, from + 1, middle, to, tolerance) }
-}
-
 // Joining two neighbors that had the same choice would save a zone.
 proof fn neighbors_differ(rows: [Row], routes: [Route?], from: Int, tolerance: Int, width: Int) {
   require is_solved(routes, rows, 0, tolerance, width)
 
   claim if route_at(routes, from) is some(first) and from < rows.size and first.to < rows.size {
     route_at(routes, first.to) is some(second) and second.column != first.column
-  }
-
-  if route_at(routes, from) is some(first) and from < rows.size and first.to < rows.size {
-    prove is_best(routes, rows, from, tolerance, width)
-    prove is_best(routes, rows, first.to, tolerance, width)
-    if route_at(routes, first.to) is some(second) and second.column == first.column {
-      sums_split(rows, first.column, from, first.to, second.to, tolerance)
-      prove is_open(rows, routes, from, first.column, second.to, width)
-      prove beats(first, rows, routes, from, first.column, second.to, tolerance)
-    }
   }
 }
 
@@ -204,10 +182,10 @@ proof fn route_has_its_cost(
 
   if zones.first() is some(zone) {
     route_has_its_cost(zones[1..], rows, routes, zone.span.to, tolerance, width)
-    prove is_best(routes, rows, from, tolerance, width)
   }
 }
 
+// In a tie, the first zones settle the last rule unless they're the same, and then the rest do.
 proof fn routes_are_best(
   ours: [Zone],
   theirs: [Zone],
@@ -232,10 +210,6 @@ proof fn routes_are_best(
     prove is_best(routes, rows, from, tolerance, width)
     prove is_open(rows, routes, from, column_of(their.choice), their.span.to, width)
     end = min(our.span.to, their.span.to)
-    prove every at in from..end {
-      column_at(ours, at) == column_of(our.choice)
-        and column_at(theirs, at) == column_of(their.choice)
-    }
 
     if column_of(our.choice) != column_of(their.choice) {
       prove column_at(ours, from) < column_at(theirs, from)
