@@ -3,7 +3,7 @@
 A library for C programs that grows locks of hair through months of coloring, washing and cutting.
 Each millimeter remembers what was put on it, so a band that's hidden under dark dye comes back at
 the next lightening, if that lifts the dye. It returns the color along a lock, and forecasts where a
-calendar of treatments would leave bands or break the hair.
+calendar of treatments would leave bands or break the hair. It can also plan a color correction.
 
 ## Try it
 
@@ -12,7 +12,7 @@ calendar of treatments would leave bands or break the hair.
     out/studio out/swatches.svg
 
 That prints a report on two invented clients, and draws their swatches with the root on the left. A
-blue bar marks a band, and a red line marks hair that broke off.
+blue bar marks a band, and a red line marks hair that broke off. Ada's ends with a correction.
 
 ## Call it
 
@@ -53,6 +53,7 @@ int main(void) {
 | `grow_until`, `treat`, `cut` | Take one step. `treat` returns the break, if there was one |
 | `follow` | Keeps a whole calendar, and returns its breaks |
 | `forecast` | Returns the colors, bands and breaks that a calendar would leave, and changes nothing |
+| `plan` | Says what to put where to come nearest a target color, and changes nothing |
 | `colors`, `bands` | Show the lock as it is today |
 | `history`, `segment` | Give one millimeter's treatments, and its pigment, dyes and damage |
 | `day`, `length` | Give the lock's day and its length |
@@ -99,6 +100,79 @@ the lock or to where either number changes, whichever comes first.
 - A patch with soft edges, where no single millimeter's step is more than the tolerance.
 - A strip that a retouch missed. After an all-over lightening, the hair beside it may be marked.
 
+## Planning a correction
+
+This lock's retouch missed a strip. The program prints `formula 1 from 18 to 26 mm`, and then
+`24 to 26 mm will be 61 off`, since the strip is narrower than the brush.
+
+```c
+#include <stdio.h>
+#include "hair.h"
+
+int main(void) {
+  hair_Nature brown = {.eumelanin = 500, .pheomelanin = 400, .growth = 400, .damage_limit = 1000};
+  hair_Product mild = {.action = {.kind = hair_Action_lighten}, .strength = 300, .harshness = 100};
+  hair_Product strong = {.action = {.kind = hair_Action_lighten}, .strength = 700, .harshness = 250};
+  hair_Lock lock;
+  hair_Lock_new(&brown, 300, &lock);
+  hair_Lock_treat(&lock, &(hair_Treatment){strong, {0, hair_tip}});
+  hair_Lock_grow_until(&lock, 60);
+  hair_Lock_treat(&lock, &(hair_Treatment){strong, {0, 18}});
+
+  hair_Formula shelf[] = {{.products = {&mild, 1}}, {.products = {&strong, 1}}};
+  hair_Request request = {
+    .day = 60, .target = {170, 127, 82}, .tolerance = 10, .shelf = {shelf, 2}, .narrowest = 8, .reserve = 100,
+  };
+  hair_PlanOrPastDay plan = hair_Lock_plan(&lock, &request);
+  if (plan.kind == hair_PlanOrPastDay_ok) {
+    for (size_t i = 0; i < plan.ok.zones.size; i++) {
+      hair_Zone zone = plan.ok.zones.data[i];
+      if (zone.choice.kind == hair_Choice_alone) continue;
+      printf("formula %d from %d to %d mm\n", (int)zone.choice.formula, (int)zone.span.from, (int)zone.span.to);
+    }
+    for (size_t i = 0; i < plan.ok.shortfalls.size; i++) {
+      hair_Shortfall off = plan.ok.shortfalls.data[i];
+      printf("%d to %d mm will be %d off\n", (int)off.span.from, (int)off.span.to, (int)off.contrast);
+    }
+    // To forecast or follow it, pass (hair_AppointmentSlice){plan.ok.calendar.data, plan.ok.calendar.size}.
+    hair_drop_Plan(&plan.ok);
+  } else {
+    printf("it's already day %d\n", (int)plan.failed.today);
+  }
+  hair_drop_Lock(&lock);
+}
+```
+
+A plan is for the lock as it will be on the request's `day`, after growth alone. If you treat, wash
+or cut the lock before then, plan again. A **formula** is a list of products that go on in order.
+
+**Zones** cover the lock from root to tip. Each gets one formula from the shelf or is left alone, and
+neighbors differ. None is under `narrowest`, except that a shorter lock is one zone. A zone's choice
+has to be **safe** on every millimeter of it: that hair's damage, the formula's total harshness and
+the `reserve` add up to no more than the lock's limit. A formula with no harshness is always safe,
+and so is leaving hair alone.
+
+A millimeter's **miss** is how far its contrast with the target exceeds the tolerance, and with none
+it **matches**. Of the plans that are allowed, you get the one with:
+
+1. The least miss, added over every millimeter.
+2. Then the least harshness, added over every millimeter.
+3. Then the fewest zones.
+4. Then the earlier choice at the first millimeter from the root where they differ. Leaving alone
+   comes first, and then the shelf in order.
+
+Its **calendar** has an appointment for each product of each zone, root first, or just looks on the
+day if nothing is treated. Its **shortfalls** are the hair that won't match, each with its greatest
+contrast with the target, and the first of these reasons that fits:
+
+- `too_narrow`: a safe choice would have matched that millimeter.
+- `too_fragile`: an unsafe formula would have, had the hair held.
+- `no_formula`: nothing would have.
+
+**Zones that each match can still show a line between them.** They may lie on opposite sides of the
+target, up to twice the tolerance apart. So forecast the plan's calendar, and look at its colors as
+well as its bands.
+
 ## What's proved
 
 - A treatment is added to the history of just the segments in its span. Any other segment is
@@ -120,6 +194,15 @@ the lock or to where either number changes, whichever comes first.
 - A forecast gives the colors, bands and breaks that following the same calendar does.
 - A calendar is refused exactly when its days are out of order. The refusal names the first
   appointment that's too early, and nothing changes.
+- Following a plan's calendar, on the lock that it was made for, never breaks it, and adds no damage
+  that takes a millimeter into the reserve or further in. Afterward, the hair that doesn't match is
+  exactly the shortfalls.
+- A plan's zones obey the rules above, and no plan that obeys them is better by the four that rank
+  them. Its calendar is all on its day, and gives each millimeter just its zone's products, in order.
+- Shortfalls come root first, each with the right reason and its greatest contrast. Two that touch
+  have different reasons.
+- A plan is refused exactly when its day is past, and the refusal gives the lock's day. Planning can
+  only read the lock, which the compiler checks.
 
 The proofs are about the Stet source, and about calls that return. They take a segment's color as
 given, and don't cover the generated C or running out of memory. Every index and sum is proved to be
@@ -127,7 +210,7 @@ in range.
 
 A released hair.h lists `every method { @nature == old @nature }` as not proved. `stet prove` does
 prove it, for each of the four methods that change a lock, and the header lists the same fact as
-proved under each of them. It wouldn't cover a function added to hair.stet or calendar.stet that
+proved under each of them. It wouldn't cover a function added to hair.stet or one of its parts that
 changed a lock without being its method. There's none today.
 
 ## What's only tested
@@ -137,11 +220,13 @@ changed a lock without being its method. There's none today.
   thousand dyes.
 - That a hidden band comes back at a lightening, in two examples. It depends on the products.
 - That exact retouches with one formula leave no bands, on generated formulas and calendars.
-- The C interface. test/hosts.sh runs the C tests, the studio and the example above under the
+- That a plan's appointments are one for each product of each zone, root first, or else one look.
+- The C interface. test/hosts.sh runs the C tests, the studio and the examples above under the
   sanitizers, and then the longest lock that the ranges allow.
 
 Whole locks, with their colors, bands and breaks, are also compared with a plain model, on generated
-calendars and on years of many dyes.
+calendars and on years of many dyes. So are plans, and zones are compared with every possible plan on
+short locks.
 
 The ranges of what C passes in are checked on every call.
 

@@ -19,11 +19,17 @@ compile hosts/c/studio.c -fsanitize=address,undefined -fno-sanitize-recover=all
 dist/studio dist/swatches.svg > dist/studio.txt
 diff hosts/c/studio.expected dist/studio.txt
 
-# Callers copy the example in README.md.
-sed -n '/^```c$/,/^```$/p' README.md | sed '1d;$d' > dist/example.c
-compile dist/example.c -fsanitize=address,undefined -fno-sanitize-recover=all
-dist/example > dist/example.txt
-echo 'a band from 12 to 20 mm' | diff - dist/example.txt
+# Callers copy the examples in README.md. This takes one's number, and the lines that it should print.
+check_example() {
+  awk -v wanted="$1" '/^```/ { inside = /^```c$/ && ++seen == wanted; next } inside' README.md > dist/example.c
+  shift
+  compile dist/example.c -fsanitize=address,undefined -fno-sanitize-recover=all
+  dist/example > dist/example.txt
+  printf '%s\n' "$@" | diff - dist/example.txt
+}
+
+check_example 1 'a band from 12 to 20 mm'
+check_example 2 'formula 1 from 18 to 26 mm' '24 to 26 mm will be 61 off'
 
 compile hosts/c/large.c
 dist/large
