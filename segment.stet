@@ -34,7 +34,8 @@ pub fn untreated(eumelanin: Permille, pheomelanin: Permille) -> Segment {
   Segment { eumelanin: eumelanin * 1000, pheomelanin: pheomelanin * 1000 }
 }
 
-pub fn Segment.receive(edit self, product: Product) {
+// With more than one caller it would be left as a call, which makes a treatment a third slower.
+pub inline fn Segment.receive(edit self, product: Product) {
   proved require @damage + product.harshness <= 1 << 56
   proved require @applications < 1 << 56
 
