@@ -235,3 +235,8 @@ years of daily washes take about 4 ms for an ordinary lock. The longest lock, of
 15 s for a century of monthly washes and retouches. Each step of growth takes time in proportion to
 the whole lock, so growing that one a day at a time takes about 20 s. It holds about 800 MB with 50
 different dyes along all of its length.
+
+A plan takes time in proportion to the lock's length and the shelf's size, whatever the narrowest
+width. Trying the formulas costs the most, and neighbors that are alike share one trial. With 50
+formulas of three products, a 10 m lock with 50 dyes and no two neighbors alike takes about 0.5 s.
+The same at 375 m takes about 18 s, and 1 GB on top of the lock.
