@@ -43,7 +43,7 @@ pub data Nature {
   // Red and yellow pigment, which is slower to lighten.
   pheomelanin: Permille,
   growth: GrowthRate,
-  // The most damage that a segment can take without breaking.
+  // The most damage that a segment can take without breaking, until the lock is given a new limit.
   damage_limit: Size,
 }
 
@@ -94,13 +94,16 @@ pub type Lock {
   }
   claim @tallies.size == @segments.size
   claim every at in 0..@tallies.size { is_tally_of(@tallies[at], entries_at(@records, @place(at))) }
-  // `stet prove` proves this, but hair.h lists it as not proved. So each method says it too.
-  claim every method { @nature == old @nature }
+  // `stet prove` proves these two, but hair.h lists them as not proved. So each method says what
+  // it does to the nature too.
+  claim every method { grows_same_hair(@nature, old @nature) }
+  claim every method except [set_limit] { @nature.damage_limit == old @nature.damage_limit }
   claim every record in @records { record.from >= @place(0) }
 
 // Makes an untreated lock, on day 0.
 export fn Lock.new(nature: Nature, length: StartingLength) -> Lock {
   claim result.today == 0 and result.nature == nature and result.length() == length
+  claim result.limit() == nature.damage_limit
   claim every each in result.segments { is_untreated(each, nature) }
   claim every at in 0..length { result.history(at).is_empty() }
 
@@ -117,6 +120,9 @@ export fn Lock.day(self) -> Day { @today }
 
 // Returns the length in millimeters, which is also the number of segments.
 export fn Lock.length(self) -> Size { @segments.size }
+
+// Returns the most damage that a segment can take without breaking.
+export fn Lock.limit(self) -> Size { @nature.damage_limit }
 
 // Returns a copy of the segment `at` millimeters from the root, or none if there's no hair there.
 export fn Lock.segment(self, at: Int) -> Segment? { @segments.get(at) }
@@ -386,6 +392,43 @@ export fn Lock.cut(edit self, length: Size) {
   while @tallies.size > length { @tallies.pop_back() }
 }
 
+// Gives the lock a new damage limit today. If some hair is already over it, the lock breaks at
+// once. Then this returns where, and the lock now ends there.
+export fn Lock.set_limit(edit self, limit: Size) -> Breakage? {
+  spec before = old self
+
+  claim @limit() == limit and @nature == Nature { ..before.nature, damage_limit: limit }
+
+  // It isn't a treatment, and brings no hair back.
+  claim @today == before.today and @records == before.records
+  claim @length() <= before.length() and @segments == before.segments[..@length()]
+  claim every at in 0..@length() { @history(at) == before.history(at) }
+
+  // It breaks at a segment that's over the limit. The type's claim says that none nearer the root
+  // is.
+  claim if result is some(broken) {
+    broken.at == @length() < before.length()
+      and broken.lost == before.length() - @length()
+      and broken.day == @today
+      and broken.damage == before.segments[broken.at].damage
+      and broken.damage > limit
+  } else {
+    @length() == before.length()
+  }
+
+  // Nobody loses hair on learning that it's as strong as we thought, or stronger.
+  claim if limit >= before.limit() { result is none }
+
+  breakage = @segments
+    .find_where(hair => hair.damage > limit)
+    .map(at => Breakage { day: @today, at, lost: @length() - at, damage: @segments[at].damage })
+
+  if breakage is some(broken) { @cut(broken.at) }
+
+  @nature.damage_limit = limit
+  breakage
+}
+
 // Counts whole millimeters from day 0, so that short waits lose no growth to rounding.
 fn Lock.grown_by(self, day: Day) -> Size { day * @nature.growth / 1000 }
 
@@ -397,6 +440,10 @@ fn entries_at(records: [Record], place: Int) -> List<Entry> {
 
 fn fresh_hair(nature: Nature, length: Size) -> List<Segment> {
   List.filled(length, untreated(nature.eumelanin, nature.pheomelanin))
+}
+
+spec fn grows_same_hair(a: Nature, b: Nature) -> Bool {
+  a.eumelanin == b.eumelanin and a.pheomelanin == b.pheomelanin and a.growth == b.growth
 }
 
 spec fn is_untreated(hair: Segment, nature: Nature) -> Bool {

@@ -23,3 +23,23 @@ pub fn bleach(strength: Permille) -> Product {
 pub fn tint(dye: Dye, strength: Permille) -> Product {
   Product { action: :dye(dye), strength, harshness: 50 }
 }
+
+pub fn lightener(strength: Permille, harshness: Size) -> Product {
+  Product { action: :lighten, strength, harshness }
+}
+
+pub const mild = lightener(300, 100)
+pub const medium = lightener(500, 180)
+pub const strong = lightener(700, 250)
+
+pub const copper = Product {
+  action: :dye(Dye { color: Color { red: 150, green: 60, blue: 30 }, fade: 10, resistance: 250 }),
+  strength: 500,
+  harshness: 40,
+}
+
+pub const gloss = Product {
+  action: :dye(Dye { color: Color { red: 130, green: 100, blue: 70 }, fade: 50, resistance: 100 }),
+  strength: 400,
+  harshness: 0,
+}

@@ -2,30 +2,11 @@
 
 import ../bands { contrast_of }
 import ../hair { Appointment, Day, Lock, Nature, PastDay, Plan, Request, Treatment, tip }
-import ../product { Color, Dye, Formula, Permille, Product }
+import ../product { Color, Formula, Product }
+import ../samples { copper, gloss, lightener, medium, mild, strong }
 import ../shortfalls { Reason }
 import ../span { Span }
 import ../zones { Choice }
-
-fn lightener(strength: Permille, harshness: Size) -> Product {
-  Product { action: :lighten, strength, harshness }
-}
-
-const mild = lightener(300, 100)
-const medium = lightener(500, 180)
-const strong = lightener(700, 250)
-
-const copper = Product {
-  action: :dye(Dye { color: Color { red: 150, green: 60, blue: 30 }, fade: 10, resistance: 250 }),
-  strength: 500,
-  harshness: 40,
-}
-
-const gloss = Product {
-  action: :dye(Dye { color: Color { red: 130, green: 100, blue: 70 }, fade: 50, resistance: 100 }),
-  strength: 400,
-  harshness: 0,
-}
 
 const honey = Color { red: 170, green: 127, blue: 82 }
 const amber = Color { red: 180, green: 130, blue: 83 }
@@ -114,6 +95,22 @@ test "a formula may reach the edge of the reserve, and no further" {
   plan = lock.plan_for(target: amber, reserve: 531)
   expect zones_of(plan) == [(0, 324, :formula(2))]
   expect shortfalls_of(plan) == [(24, 324, :too_fragile, 40)]
+}
+
+test "a plan goes by a new limit, and counts its reserve down from it" {
+  reserve = each(0, 1000)
+  shelf: List<List<Product>> = [[strong], [strong, medium]]
+  var lock = lock_after([visit(0, copper)])
+
+  expect lock.set_limit(470 + reserve) is none
+  enough = lock.plan_for(target: amber, shelf: shelf, reserve: reserve)
+  expect zones_of(enough) == [(0, 24, :formula(0)), (24, 324, :formula(1))]
+  expect enough.shortfalls.is_empty()
+
+  expect lock.set_limit(469 + reserve) is none
+  short = lock.plan_for(target: amber, shelf: shelf, reserve: reserve)
+  expect zones_of(short) == [(0, 324, :formula(0))]
+  expect shortfalls_of(short) == [(24, 324, :too_fragile, 40)]
 }
 
 test "a gloss is safe on hair that's already inside the reserve" {

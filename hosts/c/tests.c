@@ -209,6 +209,23 @@ static void test_plan(void) {
   hair_drop_Lock(&lock);
 }
 
+static void test_new_limit(void) {
+  hair_Lock lock;
+  hair_Lock_new(&brown, 100, &lock);
+  hair_Treatment ends = bleach(0, 60, hair_tip).service.treat;
+  EXPECT(!hair_Lock_treat(&lock, &ends).is_some && hair_Lock_limit(&lock) == 1000);
+  EXPECT(!hair_Lock_set_limit(&lock, 400).is_some && hair_Lock_limit(&lock) == 400);
+
+  hair_BreakageOrNone broken;
+  EXPECT(hair_try_Lock_set_limit(NULL, &lock, -1, &broken) != hair_RETURNED);
+  EXPECT(hair_Lock_limit(&lock) == 400 && hair_Lock_length(&lock) == 100);
+
+  broken = hair_Lock_set_limit(&lock, 399);
+  EXPECT(broken.is_some && broken.value.at == 60 && broken.value.lost == 40 && broken.value.damage == 400);
+  EXPECT(hair_Lock_limit(&lock) == 399 && hair_Lock_length(&lock) == 60);
+  hair_drop_Lock(&lock);
+}
+
 static bool is_planned(hair_Request request) {
   hair_Lock lock;
   hair_Lock_new(&brown, 100, &lock);
@@ -248,13 +265,13 @@ static void test_request_ranges(void) {
 // Every number that has a range, but for a request's and a span's `from`, which are tried above.
 enum {
   EUMELANIN, PHEOMELANIN, GROWTH, LIMIT, LENGTH, DAY, FADE, RESISTANCE, STRENGTH, HARSHNESS, TO, CUT,
-  TOLERANCE, NUMBERS,
+  TOLERANCE, NEW_LIMIT, NUMBERS,
 };
 
 static const int64_t largest[NUMBERS] = {
   [EUMELANIN] = 1000, [PHEOMELANIN] = 1000, [GROWTH] = 10000, [LIMIT] = hair_tip, [LENGTH] = 10000,
   [DAY] = 36525, [FADE] = 1000, [RESISTANCE] = 1000, [STRENGTH] = 1000, [HARSHNESS] = hair_tip,
-  [TO] = hair_tip, [CUT] = hair_tip, [TOLERANCE] = 255,
+  [TO] = hair_tip, [CUT] = hair_tip, [TOLERANCE] = 255, [NEW_LIMIT] = hair_tip,
 };
 
 // Takes a lock through each step, with this value for one number and 0 for the others.
@@ -274,6 +291,7 @@ static bool is_accepted(int number, int64_t value) {
   bool accepted = hair_try_Lock_grow_until(NULL, &lock, n[DAY], &grown) == hair_RETURNED
     && hair_try_Lock_treat(NULL, &lock, &treatment, &broken) == hair_RETURNED
     && hair_try_Lock_cut(NULL, &lock, n[CUT]) == hair_RETURNED
+    && hair_try_Lock_set_limit(NULL, &lock, n[NEW_LIMIT], &broken) == hair_RETURNED
     && hair_try_Lock_bands(NULL, &lock, n[TOLERANCE], &bands) == hair_RETURNED;
   if (accepted) hair_drop_BandList(&bands);
   hair_drop_Lock(&lock);
@@ -296,6 +314,7 @@ int main(void) {
   test_single_steps();
   test_overlap_beside_toner();
   test_plan();
+  test_new_limit();
   test_request_ranges();
   test_ranges();
   puts("The C tests passed.");

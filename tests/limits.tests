@@ -1,0 +1,87 @@
+// Strand tests that show a lock to be weaker or stronger than its limit said.
+
+import ../hair { Breakage, Entry, Lock, Nature, Treatment, tip }
+import ../product { Color, Product }
+import ../samples { copper, gloss, strong }
+import ../span { Span }
+
+fn on(product: Product, from: Size = 0, to: Size = tip) -> Treatment {
+  Treatment { product, span: Span { from, to } }
+}
+
+fn lock_after(treatments: [Treatment], damage_limit: Size = 1000) -> Lock {
+  var lock = Lock.new(Nature { eumelanin: 500, pheomelanin: 400, growth: 400, damage_limit }, 300)
+  for treatment in treatments { expect lock.treat(treatment) is none }
+  lock
+}
+
+test "a new limit changes just the number" {
+  var lock = lock_after([on(copper)])
+  expect lock.limit() == 1000
+  expect lock.set_limit(600) is none
+  expect lock.limit() == 600 and lock.day() == 0 and lock.length() == 300
+  expect lock.colors() == List.filled(300, Color { red: 61, green: 29, blue: 19 })
+  for at in 0..300 {
+    expect lock.segment(at)?.damage == 40
+    expect lock.history(at) == [Entry { day: 0, product: copper }]
+  }
+}
+
+test "a lock is just as if it had always had its new limit" {
+  limit = each(290, 1000, 1001)
+  var lock = lock_after([on(strong)])
+  expect lock.set_limit(limit) is none
+  expect lock.treat(on(copper, 100, 110)) is none
+  expect lock == lock_after([on(strong), on(copper, 100, 110)], limit)
+
+  // So the copper is still a toner.
+  expect lock.bands(10).is_empty()
+}
+
+test "hair that's weaker than we thought breaks at an overlap" {
+  is_revised = each(false, true)
+  var lock = lock_after([on(strong)])
+  if is_revised { expect lock.set_limit(400) is none }
+  lock.grow_until(60)
+  expect lock.treat(on(strong, 0, 30))
+    == if is_revised { Breakage { day: 60, at: 24, lost: 300, damage: 500 } } else { none }
+}
+
+test "hair that's stronger than we thought takes more, but doesn't come back" {
+  var lock = lock_after(List.filled(4, on(strong)))
+  expect lock.set_limit(1250) is none
+  expect lock.treat(on(strong)) is none
+  expect lock.treat(on(strong, 100, 200)) == Breakage { day: 0, at: 100, lost: 200, damage: 1500 }
+  expect lock.set_limit(2000) is none
+  expect lock.length() == 100
+}
+
+test "a new limit holds for hair that grows later" {
+  var lock = lock_after([])
+  expect lock.set_limit(249) is none
+  lock.grow_until(60)
+  expect lock.treat(on(strong, 5, 10)) == Breakage { day: 60, at: 5, lost: 319, damage: 250 }
+}
+
+test "a limit may be at either end of its range" {
+  var lock = lock_after([])
+  expect lock.set_limit(1 << 56) is none and lock.limit() == 1 << 56
+  expect lock.set_limit(0) is none
+  expect lock.treat(on(gloss)) is none
+  expect lock.treat(on(copper, 100)) == Breakage { day: 0, at: 100, lost: 200, damage: 40 }
+}
+
+test "hair that's already over a new limit breaks at once, nearest the root" {
+  var lock = lock_after([on(strong, 100, 110), on(strong, 200), on(strong, 200)])
+  lock.grow_until(60)
+  expect lock.set_limit(500) is none
+  expect lock.set_limit(249) == Breakage { day: 60, at: 124, lost: 200, damage: 250 }
+  expect lock.limit() == 249 and lock.length() == 124
+  expect lock.set_limit(1000) is none and lock.length() == 124
+}
+
+test "a new limit can take all of the hair, and can be given to a lock with none" {
+  var lock = lock_after([on(copper)])
+  expect lock.set_limit(39) == Breakage { day: 0, at: 0, lost: 300, damage: 40 }
+  expect lock.set_limit(0) is none and lock.limit() == 0
+}
