@@ -3,7 +3,8 @@
 part of hair
 
 // `cut` gives the length to keep. `look` does nothing, so it just lets the hair grow until its day.
-pub type Service = treat(Treatment) | cut(Size) | look
+// `set_limit` gives the lock's new damage limit. Each case's position is its number in C.
+pub type Service = treat(Treatment) | cut(Size) | look | set_limit(Size)
 
 pub data Appointment { day: Day, service: Service }
 
@@ -25,7 +26,8 @@ export fn Lock.follow(edit self, calendar: [Appointment]) -> List<Breakage> fail
   claim succeeds == is_in_order(calendar, old @today)
   claim if fails OutOfOrder { index } { is_first_out_of_order(index, calendar, old @today) }
   claim if fails { identical(self, old self) }
-  claim @nature == old @nature
+  claim grows_same_hair(@nature, old @nature)
+  claim if succeeds { @limit() == last_limit(calendar, old @limit()) }
   claim if succeeds { @today == (calendar.last()?.day else old @today) }
   claim if succeeds { has_outcome(self, result, outcome_of(old self, calendar)) }
 
@@ -37,7 +39,8 @@ export fn Lock.follow(edit self, calendar: [Appointment]) -> List<Breakage> fail
 
   var breaks = List<Breakage>()
   for index, appointment in calendar {
-    invariant @nature == old @nature
+    invariant grows_same_hair(@nature, old @nature)
+    invariant @limit() == last_limit(calendar[..index], old @limit())
     invariant @today == if index == 0 { old @today } else { calendar[index - 1].day }
     invariant has_outcome(self, breaks, outcome_of(old self, calendar[..index]))
     invariant is_no_better(self, old self)
@@ -50,6 +53,7 @@ export fn Lock.follow(edit self, calendar: [Appointment]) -> List<Breakage> fail
       :treat(treatment) => if @treat(treatment) is some(broken) { breaks.push(broken) }
       :cut(length) => @cut(length)
       :look => {}
+      :set_limit(limit) => if @set_limit(limit) is some(broken) { breaks.push(broken) }
     }
   }
 
@@ -89,6 +93,16 @@ spec fn is_first_out_of_order(index: Int, calendar: [Appointment], today: Day) -
     and not is_in_order(calendar[..index + 1], today)
 }
 
+// The last limit that's booked, or else the one that the lock had.
+spec fn last_limit(calendar: [Appointment], had: Int) -> Int {
+  last = calendar.last() else return had
+  if last.service is :set_limit(limit) {
+    limit
+  } else {
+    last_limit(calendar[..calendar.size - 1], had)
+  }
+}
+
 spec fn is_no_better(after: Lock, before: Lock) -> Bool {
   added = after.today * after.nature.growth / 1000 - before.today * before.nature.growth / 1000
   added >= 0
@@ -101,13 +115,14 @@ spec fn is_no_better(after: Lock, before: Lock) -> Bool {
 }
 
 // What a calendar leaves. It needs no segments, since a Lock's claims work them out from `records`.
-spec data Outcome { today: Int, length: Int, records: List<Record>, losses: List<Loss> }
+spec data Outcome { today: Int, length: Int, limit: Int, records: List<Record>, losses: List<Loss> }
 
 spec data Loss { day: Int, at: Int, lost: Int, damage: Int }
 
 spec fn has_outcome(lock: Lock, breaks: [Breakage], outcome: Outcome) -> Bool {
   lock.today == outcome.today
     and lock.segments.size == outcome.length
+    and lock.nature.damage_limit == outcome.limit
     and lock.records == outcome.records
     and breaks.map(each => Loss {
       day: each.day,
@@ -121,20 +136,23 @@ spec fn outcome_of(lock: Lock, calendar: [Appointment]) -> Outcome {
   last = calendar.last() else return Outcome {
     today: lock.today,
     length: lock.segments.size,
+    limit: lock.nature.damage_limit,
     records: lock.records,
     losses: [],
   }
 
-  after_appointment(outcome_of(lock, calendar[..calendar.size - 1]), last, lock.nature)
+  after_appointment(outcome_of(lock, calendar[..calendar.size - 1]), last, lock.nature.growth)
 }
 
-spec fn after_appointment(before: Outcome, appointment: Appointment, nature: Nature) -> Outcome {
+spec fn after_appointment(before: Outcome, appointment: Appointment, growth: Int) -> Outcome {
   day = appointment.day
-  grown = day * nature.growth / 1000
-  length = before.length + grown - before.today * nature.growth / 1000
+  grown = day * growth / 1000
+  length = before.length + grown - before.today * growth / 1000
+  arrived = Outcome { ..before, today: day, length }
   match appointment.service {
-    :look => Outcome { ..before, today: day, length }
-    :cut(kept) => Outcome { ..before, today: day, length: min(length, kept) }
+    :look => arrived
+    :cut(kept) => Outcome { ..arrived, length: min(length, kept) }
+    :set_limit(limit) => after_any_break(Outcome { ..arrived, limit }, grown)
     :treat(Treatment { product, span }) => {
       record = Record {
         entry: Entry { day, product },
@@ -142,17 +160,16 @@ spec fn after_appointment(before: Outcome, appointment: Appointment, nature: Nat
         to: span.to - grown,
       }
 
-      records = before.records + [record]
-      at = first_weak(records, grown, length, nature.damage_limit)
-      loss = Loss { day, at, lost: length - at, damage: total_harshness(records, at - grown) }
-      Outcome {
-        today: day,
-        length: at,
-        records,
-        losses: before.losses + if at < length { [loss] } else { [] },
-      }
+      after_any_break(Outcome { ..arrived, records: before.records + [record] }, grown)
     }
   }
+}
+
+spec fn after_any_break(before: Outcome, grown: Int) -> Outcome {
+  Outcome { today, length, limit, records, losses } = before
+  at = first_weak(records, grown, length, limit)
+  loss = Loss { day: today, at, lost: length - at, damage: total_harshness(records, at - grown) }
+  Outcome { ..before, length: at, losses: losses + if at < length { [loss] } else { [] } }
 }
 
 // The position nearest the root whose damage is over the limit, or else `length`.

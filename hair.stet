@@ -97,7 +97,7 @@ pub type Lock {
   // `stet prove` proves these two, but hair.h lists them as not proved. So each method says what
   // it does to the nature too.
   claim every method { grows_same_hair(@nature, old @nature) }
-  claim every method except [set_limit] { @nature.damage_limit == old @nature.damage_limit }
+  claim every method except [set_limit, follow] { @nature.damage_limit == old @nature.damage_limit }
   claim every record in @records { record.from >= @place(0) }
 
 // Makes an untreated lock, on day 0.
@@ -418,6 +418,12 @@ export fn Lock.set_limit(edit self, limit: Size) -> Breakage? {
 
   // Nobody loses hair on learning that it's as strong as we thought, or stronger.
   claim if limit >= before.limit() { result is none }
+
+  // The break, in the terms that a calendar's outcome uses.
+  claim @length() == first_weak(@records, @grown_by(@today), before.length(), limit)
+  claim if result is some(broken) {
+    broken.damage == total_harshness(@records, @place(broken.at))
+  }
 
   breakage = @segments
     .find_where(hair => hair.damage > limit)

@@ -165,7 +165,7 @@ spec fn paints(
 
 spec fn is_one_visit(calendar: [Appointment], day: Day) -> Bool {
   not calendar.is_empty()
-    and every each in calendar { each.day == day and each.service is not :cut(_) }
+    and every each in calendar { each.day == day and each.service is :treat(_) | :look }
 }
 
 spec fn products_on(calendar: [Appointment], at: Int) -> [Product] {

@@ -1,12 +1,20 @@
 // Strand tests that show a lock to be weaker or stronger than its limit said.
 
-import ../hair { Breakage, Entry, Lock, Nature, Treatment, tip }
+import ../hair { Appointment, Breakage, Day, Entry, Lock, Nature, OutOfOrder, Treatment, tip }
 import ../product { Color, Product }
 import ../samples { copper, gloss, strong }
 import ../span { Span }
 
 fn on(product: Product, from: Size = 0, to: Size = tip) -> Treatment {
   Treatment { product, span: Span { from, to } }
+}
+
+fn visit(day: Day, treatment: Treatment) -> Appointment {
+  Appointment { day, service: :treat(treatment) }
+}
+
+fn new_limit(day: Day, limit: Size) -> Appointment {
+  Appointment { day, service: :set_limit(limit) }
 }
 
 fn lock_after(treatments: [Treatment], damage_limit: Size = 1000) -> Lock {
@@ -84,4 +92,46 @@ test "a new limit can take all of the hair, and can be given to a lock with none
   var lock = lock_after([on(copper)])
   expect lock.set_limit(39) == Breakage { day: 0, at: 0, lost: 300, damage: 40 }
   expect lock.set_limit(0) is none and lock.limit() == 0
+}
+
+test "a booked limit shows in a forecast, and is only kept when it's followed" {
+  var lock = lock_after([])
+  calendar = [visit(0, on(strong)), new_limit(30, 400), visit(60, on(strong, 0, 30))]
+  broken = Breakage { day: 60, at: 24, lost: 300, damage: 500 }
+  expect lock.forecast(calendar, 10).breaks == [broken] and lock.limit() == 1000
+  expect lock.follow(calendar) == [broken] and lock.limit() == 400
+}
+
+test "a booked limit takes effect in its place among the day's appointments" {
+  var early = lock_after([])
+  expect early.set_limit(200) is none
+  var late = copy early
+
+  expect early.follow([new_limit(10, 300), visit(10, on(strong))]).is_empty()
+  expect early.length() == 304 and early.limit() == 300
+
+  expect late.follow([visit(10, on(strong)), new_limit(10, 300)])
+    == [Breakage { day: 10, at: 0, lost: 304, damage: 250 }]
+  expect late.length() == 0 and late.limit() == 300
+}
+
+test "a calendar that's out of order sets no limit" {
+  var lock = lock_after([])
+  calendar = each(
+    [new_limit(30, 400), Appointment { day: 20, service: :look }],
+    [Appointment { day: 30, service: :look }, new_limit(20, 400)],
+  )
+
+  expect lock.forecast(calendar, 10) fails OutOfOrder { index: 1 }
+  expect lock.follow(calendar) fails OutOfOrder { index: 1 }
+  expect lock.day() == 0 and lock.limit() == 1000
+}
+
+test "a booked limit breaks worn hair on its day, even if the next one is higher" {
+  var lock = lock_after([on(strong, 100)])
+  calendar = [new_limit(30, 249), new_limit(30, 2000), Appointment { day: 60, service: :look }]
+  broken = Breakage { day: 30, at: 112, lost: 200, damage: 250 }
+  expect lock.forecast(calendar, 10).breaks == [broken] and lock.length() == 300
+  expect lock.follow(calendar) == [broken]
+  expect lock.length() == 124 and lock.limit() == 2000
 }

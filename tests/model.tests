@@ -32,6 +32,7 @@ fn Model.keep(edit self, appointment: Appointment) {
 
   match appointment.service {
     :look => {}
+    :set_limit(limit) => @nature.damage_limit = limit
     :cut(length) => while @diaries.size > length { _ = @diaries.pop() }
     :treat(treatment) => for at in 0..@diaries.size {
       if treatment.span.from <= at < treatment.span.to {

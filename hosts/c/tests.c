@@ -93,7 +93,9 @@ static void test_refusals(void) {
   hair_Appointment unbookable[] = {
     {.day = 36526, .service = {.kind = hair_Service_look}},
     {.day = 30, .service = {.kind = hair_Service_cut, .cut = -1}},
-    {.day = 30, .service = {.kind = hair_Service_look + 1}},
+    {.day = 30, .service = {.kind = hair_Service_set_limit, .set_limit = -1}},
+    {.day = 30, .service = {.kind = hair_Service_set_limit, .set_limit = hair_tip + 1}},
+    {.day = 30, .service = {.kind = hair_Service_set_limit + 1}},
   };
   for (size_t i = 0; i < sizeof unbookable / sizeof *unbookable; i++) {
     calendar[1] = unbookable[i];
@@ -226,6 +228,26 @@ static void test_new_limit(void) {
   hair_drop_Lock(&lock);
 }
 
+// A caller may have saved calendars with these numbers in them.
+_Static_assert(hair_Service_treat == 0 && hair_Service_cut == 1 && hair_Service_look == 2, "a service was renumbered");
+
+static void test_booked_limit(void) {
+  hair_Lock lock;
+  hair_Lock_new(&brown, 100, &lock);
+  hair_Appointment calendar[] = {
+    bleach(0, 60, hair_tip),
+    {.day = 30, .service = {.kind = hair_Service_set_limit, .set_limit = 399}},
+    {.day = 60, .service = {.kind = hair_Service_set_limit, .set_limit = hair_tip}},
+  };
+  hair_BreakageListOrOutOfOrder breaks = hair_Lock_follow(&lock, (hair_AppointmentSlice){calendar, 3});
+  EXPECT(breaks.kind == hair_BreakageListOrOutOfOrder_ok && breaks.ok.size == 1);
+  EXPECT(breaks.ok.data[0].day == 30 && breaks.ok.data[0].at == 72 && breaks.ok.data[0].lost == 40);
+  hair_drop_BreakageList(&breaks.ok);
+
+  EXPECT(hair_Lock_limit(&lock) == hair_tip && hair_Lock_length(&lock) == 84);
+  hair_drop_Lock(&lock);
+}
+
 static bool is_planned(hair_Request request) {
   hair_Lock lock;
   hair_Lock_new(&brown, 100, &lock);
@@ -315,6 +337,7 @@ int main(void) {
   test_overlap_beside_toner();
   test_plan();
   test_new_limit();
+  test_booked_limit();
   test_request_ranges();
   test_ranges();
   puts("The C tests passed.");
