@@ -246,12 +246,13 @@ fn reason_for(contrast: Int, trials: [Trial], tolerance: Int) -> Reason? {
 // lock.
 type Few = Int where 0 <= it <= 30
 type Bottle = shampoo | bleach | black | red
-type Step = wait(Few) | cut(Few) | treat(Bottle, Permille, Few, Few, Few)
+type Step = wait(Few) | cut(Few) | set_limit(Few) | treat(Bottle, Permille, Few, Few, Few)
 
 fn service_for(step: Step) -> Service {
   match step {
     :wait(_) => :look
     :cut(length) => :cut(length)
+    :set_limit(half) => :set_limit(half * 2)
     :treat(bottle, strength, harshness, a, b) => {
       action: Action = match bottle {
         :shampoo => :wash
@@ -285,6 +286,7 @@ test "a lock agrees with the model after every appointment" (
     breaks.append(lock.follow([appointment]))
 
     expect lock.length() == model.diaries.size and breaks == model.breaks
+    expect lock.limit() == model.nature.damage_limit
     for at, diary in model.diaries {
       expect lock.history(at) == diary
       expect lock.segment(at) == model.segment(at)
@@ -377,6 +379,34 @@ test "bands agree with the model through busy sittings" {
   expect marked > 0
 }
 
+// Generated limits seldom come after enough damage to break the lock by themselves.
+test "a lock agrees with the model through many strand tests" {
+  var rng = random.new(each(0..20))
+  nature = Nature { eumelanin: 300, pheomelanin: 200, growth: 1500, damage_limit: 100 }
+  var model = Model { nature, diaries: List.filled(40, List<Entry>()) }
+  var lock = Lock.new(nature, 40), calendar = List<Appointment>(), broken_by_limits = 0
+  for _ in 0..80 {
+    is_test = rng.below(4) == 0
+    service: Service = if is_test { :set_limit(rng.below(120)) } else { any_service(edit rng) }
+    appointment = Appointment { day: model.day + rng.below(3), service }
+    calendar.push(appointment)
+
+    earlier = model.breaks.size
+    model.keep(appointment)
+    breaks = lock.follow([appointment])
+    if is_test { broken_by_limits += breaks.size }
+
+    expect breaks == model.breaks[earlier..] and lock.limit() == model.nature.damage_limit
+    expect lock.bands(3) == model.bands(3)
+  }
+
+  expect broken_by_limits > 0
+  for at, diary in model.diaries { expect lock.history(at) == diary }
+
+  forecast = Lock.new(nature, 40).forecast(calendar, 3)
+  expect forecast.breaks == model.breaks and forecast.colors == model.segments().map(color_shown)
+}
+
 test "any segment has the model's color" (hair: Segment) {
   expect color_of(hair) == color_shown(hair)
 }
@@ -393,7 +423,7 @@ fn any_formula(edit rng: random.Rng) -> List<Product> {
 }
 
 // Plans for a lock with a random past. The plan has to be the model's, and do just what it says.
-fn checked_plan(seed: Int) -> Plan {
+fn checked_plan(seed: Int, is_limit_revised: Bool) -> Plan {
   var rng = random.new(seed)
   nature = Nature { eumelanin: 300, pheomelanin: 200, growth: 500, damage_limit: 90 }
   var model = Model { nature, diaries: List.filled(50, List<Entry>()) }
@@ -402,6 +432,12 @@ fn checked_plan(seed: Int) -> Plan {
     appointment = Appointment { day: model.day + rng.below(4), service: any_service(edit rng) }
     model.keep(appointment)
     _ = lock.follow([appointment])
+  }
+
+  if is_limit_revised {
+    limit = 40 + rng.below(100)
+    model.keep(Appointment { day: model.day, service: :set_limit(limit) })
+    _ = lock.set_limit(limit)
   }
 
   model.keep(Appointment { day: model.day + rng.below(10), service: :look })
@@ -424,7 +460,7 @@ fn checked_plan(seed: Int) -> Plan {
   expect lock.follow(plan.calendar).is_empty() and lock.length() == before.size
   for at, color in lock.colors() {
     damage = lock.segment(at)?.damage else panic("nothing broke")
-    expect damage == before[at].damage or damage + request.reserve <= nature.damage_limit
+    expect damage == before[at].damage or damage + request.reserve <= model.nature.damage_limit
 
     is_short = plan.shortfalls.any(short => short.span.from <= at < short.span.to)
     expect is_short == (distance(color, request.target) > request.tolerance)
@@ -434,7 +470,8 @@ fn checked_plan(seed: Int) -> Plan {
 }
 
 test "plans agree with the model, and keep their word when they're followed" {
-  plans = List.filled_by(400, seed => checked_plan(seed))
+  is_limit_revised = each(false, true)
+  plans = List.filled_by(400, seed => checked_plan(seed, is_limit_revised))
 
   // The draws have to reach the harder cases.
   expect plans.count(plan => plan.zones.size >= 3) >= 20

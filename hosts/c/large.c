@@ -110,6 +110,17 @@ static void test_longest_lock(void) {
   report_time("The longest lock", start);
 
   EXPECT(time_plan("its plan", &lock, 5) > 1);
+
+  // The first retouch's overlap has the most damage, so a limit just under that breaks the lock there.
+  start = clock();
+  hair_SegmentOrNone overlap = hair_Lock_segment(&lock, 365250);
+  EXPECT(overlap.is_some);
+  int64_t worst = overlap.value.damage;
+  hair_drop_SegmentOrNone(&overlap);
+  for (int i = 0; i < 100; i++) EXPECT(!hair_Lock_set_limit(&lock, worst + i).is_some);
+  hair_BreakageOrNone broken = hair_Lock_set_limit(&lock, worst - 1);
+  EXPECT(broken.is_some && broken.value.at == 365250 && broken.value.lost == 10000);
+  report_time("A hundred new limits for it", start);
   hair_drop_Lock(&lock);
 }
 
