@@ -17,9 +17,11 @@ pub fn forecast_comes_true(edit lock: Lock, calendar: [Appointment], tolerance: 
     and forecast.bands == lock.bands(tolerance)
 }
 
-// Following a plan never breaks the lock, and adds no damage that ends up inside the reserve.
+// Following a plan never breaks the lock, and adds no damage that ends up inside the reserve. Nor
+// does it make room by raising the limit.
 pub fn plan_does_no_harm(edit lock: Lock, request: Request) -> ProofOnly<Bool> {
   claim if request.day >= old lock.day() { succeeds and result }
+  claim limit_of(lock) == limit_of(old lock)
 
   var untouched = copy lock
   untouched.grow_until(request.day)

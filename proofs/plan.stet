@@ -15,6 +15,7 @@ proof fn visit_holds(lock: Lock, calendar: [Appointment], day: Day) {
 
   claim outcome.today == day
     and outcome.length == length_on(lock, day)
+    and outcome.limit == lock.nature.damage_limit
     and outcome.losses.is_empty()
   claim every at in 0..length_on(lock, day) {
     products_at(outcome.records, at - grown) == past_on(lock, day, at) + products_on(calendar, at)
