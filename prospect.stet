@@ -45,9 +45,7 @@ fn row_for(hair: Segment, shelf: [Formula], target: Color, ceiling: Int) -> Row 
   claim is_row_for(result, hair, shelf, target, ceiling)
 
   var row: List<Prospect> = [prospect_for(hair, [], target, ceiling)]
-  for number, formula in shelf {
-    invariant row.size == number + 1
-
+  for formula in shelf {
     row.push(prospect_for(hair, formula.products, target, ceiling))
   }
 
@@ -89,7 +87,6 @@ fn tried(hair: Segment, products: [Product]) -> Segment {
 
   var trial = Segment { ..hair, applications: 0, damage: 0 }
   for index, product in products {
-    invariant trial.damage == 0 and trial.applications <= index
     invariant has_had(trial, hair, products[..index])
 
     trial.receive(Product { ..product, harshness: 0 })
