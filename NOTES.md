@@ -5,7 +5,7 @@
   For now the lock breaks at once, as SPEC.md and rule 4 have it, and the break is reported like a
   treatment's. So a limit that's typed too low loses hair for good, unless it's forecast first. We
   could refuse such a limit instead, but the ticket lets it be any that a new lock may have. Or the
-  hair could hold until it's next treated, but then it would break at a harmless gloss.
+  hair could hold until it's next treated, but then rule 4 would have to change.
 
 ## Rules that must always hold
 1. A treatment changes only the hair that it touched.
@@ -29,8 +29,7 @@
 ## Other rules
 - A lock breaks straight after the treatment or the new limit, and the broken segment is lost with
   all beyond it. A higher limit doesn't bring it back, even later on the same day.
-- A new limit is for the whole lock and for hair that grows later. It goes in no history, counts
-  toward no band and takes no time, so a dye is still a toner if a new limit comes before it.
+- A dye is still a toner if a new limit comes between it and its lightener.
 - A lock lives for up to 36,525 days, starts at up to 10 m and grows up to 10 mm a day. The spec
   gives no limits, and these keep a mistaken number from filling the caller's memory.
 - Growth appears a whole millimeter at a time. The rest waits under the scalp, where no treatment

@@ -51,12 +51,13 @@ int main(void) {
 |-|-|
 | `new` | Makes an untreated lock, on day 0 |
 | `grow_until`, `treat`, `cut` | Take one step. `treat` returns the break, if there was one |
+| `set_limit` | Gives the lock a new damage limit, and returns the break, if there was one |
 | `follow` | Keeps a whole calendar, and returns its breaks |
 | `forecast` | Returns the colors, bands and breaks that a calendar would leave, and changes nothing |
 | `plan` | Says what to put where to come nearest a target color, and changes nothing |
 | `colors`, `bands` | Show the lock as it is today |
 | `history`, `segment` | Give one millimeter's treatments, and its pigment, dyes and damage |
-| `day`, `length` | Give the lock's day and its length |
+| `day`, `length`, `limit` | Give the lock's day, its length and its damage limit |
 
 out/hair.h describes every field and its range. Positions are millimeters from the root, growth is
 micrometers a day, and shares are thousandths. Free each result that holds a list with its
@@ -76,6 +77,18 @@ It's invented, and is no guide to treating real hair.
   and `strength` times what each dye's `resistance` lets through.
 - Every product adds its `harshness` to the damage of the hair that it touches.
 - Pigments and dyes filter the light together, so differences hardly show in dark hair.
+
+## Revising the limit
+
+If a strand test shows that the hair is weaker or stronger than you thought, call
+`hair_Lock_set_limit(&lock, 400)`, or book the new limit as an appointment of its own:
+`{.day = 30, .service = {.kind = hair_Service_set_limit, .set_limit = 400}}`. From then on,
+treatments, forecasts and plans go by it, for the whole lock and for hair that grows later. It isn't
+a treatment, so it goes in no history, counts toward no band and takes no time.
+
+**If some hair is already over the new limit, the lock breaks at once,** at the place nearest the
+root. `set_limit` returns that break, and a calendar lists it with the others. A higher limit doesn't
+bring the hair back, so forecast a lower one before you set it.
 
 ## Bands
 
@@ -144,7 +157,8 @@ int main(void) {
 ```
 
 A plan is for the lock as it will be on the request's `day`, after growth alone. If you treat, wash
-or cut the lock before then, plan again. A **formula** is a list of products that go on in order.
+or cut the lock before then, or change its limit, plan again. A **formula** is a list of products that
+go on in order.
 
 **Zones** cover the lock from root to tip. Each gets one formula from the shelf or is left alone, and
 neighbors differ. None is under `narrowest`, except that a shorter lock is one zone. A zone's choice
@@ -183,20 +197,25 @@ well as its bands.
 - A cut changes nothing about the hair that remains, including its history and its color.
 - No treatment or calendar heals damage or restores pigment. Damage doesn't affect color.
 - A treatment breaks a lock exactly when it takes a segment over the limit, and at the one of those
-  that's nearest the root. No call changes a lock's limit, natural pigment or rate of growth.
+  that's nearest the root. So does a new limit, exactly when a segment is already over it.
+- A lock's limit is the last one that it was given, by `new`, `set_limit` or a calendar that was
+  followed, and nothing else changes it. No call changes its natural pigment or rate of growth.
+- A new limit changes neither the day nor the hair that remains, including its history, and brings
+  no hair back. One that's no lower than the old never breaks the lock.
 - Given the segments' colors, the bands are exactly those described above, each on the right side
   of its line. They come root first and never overlap, and each has the contrast of the sharper of
   the edges that it caused.
 - Every millimeter in a band has at least two layers in its own history, and all of one band has the
   same layers and the same lightenings.
 - If all of a lock's dyed or lightened hair has the same layers and lightenings, it has no bands.
-- `follow` grows, treats and cuts as each appointment says, and returns every break in order.
+- `follow` grows, treats, cuts and sets the limit as each appointment says, and returns every break
+  in order.
 - A forecast gives the colors, bands and breaks that following the same calendar does.
 - A calendar is refused exactly when its days are out of order. The refusal names the first
   appointment that's too early, and nothing changes.
-- Following a plan's calendar, on the lock that it was made for, never breaks it, and adds no damage
-  that takes a millimeter into the reserve or further in. Afterward, the hair that doesn't match is
-  exactly the shortfalls.
+- Following a plan's calendar, on the lock that it was made for, never breaks it or changes its
+  limit, and adds no damage that takes a millimeter into the reserve or further in. Afterward, the
+  hair that doesn't match is exactly the shortfalls.
 - A plan's zones obey the rules above, and no plan that obeys them is better by the four that rank
   them. Its calendar is all on its day, and gives each millimeter just its zone's products, in order.
 - Shortfalls come root first, each with the right reason and its greatest contrast. Two that touch
@@ -208,10 +227,10 @@ The proofs are about the Stet source, and about calls that return. They take a s
 given, and don't cover the generated C or running out of memory. Every index and sum is proved to be
 in range.
 
-A released hair.h lists `every method { @nature == old @nature }` as not proved. `stet prove` does
-prove it, for each of the four methods that change a lock, and the header lists the same fact as
-proved under each of them. It wouldn't cover a function added to hair.stet or one of its parts that
-changed a lock without being its method. There's none today.
+A released hair.h lists the two `every method` claims, about a lock's nature and its limit, as not
+proved. `stet prove` does prove them, for the five methods that change a lock, and the header lists
+the same facts as proved under each method. They wouldn't cover a function added to hair.stet or one
+of its parts that changed a lock without being its method. There's none today.
 
 ## What's only tested
 
@@ -225,8 +244,8 @@ changed a lock without being its method. There's none today.
   sanitizers, and then the longest lock that the ranges allow.
 
 Whole locks, with their colors, bands and breaks, are also compared with a plain model, on generated
-calendars and on years of many dyes. So are plans, and zones are compared with every possible plan on
-short locks.
+calendars, on years of many dyes and through many new limits. So are plans, and zones are compared
+with every possible plan on short locks.
 
 The ranges of what C passes in are checked on every call.
 
@@ -234,7 +253,8 @@ A treatment takes time in proportion to the hair that it touches and the dyes in
 years of daily washes take about 4 ms for an ordinary lock. The longest lock, of 375 m, takes about
 15 s for a century of monthly washes and retouches. Each step of growth takes time in proportion to
 the whole lock, so growing that one a day at a time takes about 20 s. It holds about 800 MB with 50
-different dyes along all of its length.
+different dyes along all of its length. A new limit looks at the whole lock too, which takes about
+1 ms for that one.
 
 A plan takes time in proportion to the lock's length and the shelf's size, whatever the narrowest
 width. Trying the formulas costs the most, and neighbors that are alike share one trial. With 50
