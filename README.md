@@ -189,48 +189,64 @@ well as its bands.
 
 ## What's proved
 
-- A treatment is added to the history of just the segments in its span. Any other segment is
-  unchanged, unless it falls off in a break. No lock is longer than `hair_tip`.
-- A segment's pigment, dyes, count of applications and damage are exactly what the chemistry above
-  makes of its history. Dyes that differ in color, fade or resistance are kept apart.
-- New growth is untreated and has no history. Older hair moves outward with its own intact.
+**Treating, growing and cutting**
+
+- A treatment goes in the history of just the hair in its span. Other hair is unchanged, unless it
+  falls off in a break. A span that ends at `hair_tip` reaches the tip of any lock.
+- Each millimeter's pigment, dyes, count of applications and damage are exactly what the chemistry
+  above makes of its history. Dyes that differ in color, fade or resistance are kept apart.
+- New growth is untreated and has no history. Older hair moves outward and keeps its history.
 - A cut changes nothing about the hair that remains, including its history and its color.
 - No treatment or calendar heals damage or restores pigment. Damage doesn't affect color.
-- A treatment breaks a lock exactly when it takes a segment over the limit, and at the one of those
-  that's nearest the root. So does a new limit, exactly when a segment is already over it.
+- No call changes a lock's natural pigment or its rate of growth.
+
+**Breaks and limits**
+
+- A lock breaks exactly when a treatment or a new limit leaves some hair's damage over the limit. It
+  breaks at the first such millimeter from the root.
 - A lock's limit is the last one that it was given, by `new`, `set_limit` or a calendar that was
-  followed, and nothing else changes it. No call changes its natural pigment or rate of growth.
+  followed. Nothing else changes it.
 - A new limit changes neither the day nor the hair that remains, including its history, and brings
   no hair back. One that's no lower than the old never breaks the lock.
-- Given the segments' colors, the bands are exactly those described above, each on the right side
-  of its line. They come root first and never overlap, and each has the contrast of the sharper of
-  the edges that it caused.
+
+**Bands**
+
+- The bands are exactly those that "Bands" describes. They come root first and never overlap. A
+  band's contrast is that of the sharpest line that makes it a band.
 - Every millimeter in a band has at least two layers in its own history, and all of one band has the
   same layers and the same lightenings.
 - If all of a lock's dyed or lightened hair has the same layers and lightenings, it has no bands.
+
+**Calendars**
+
 - `follow` grows, treats, cuts and sets the limit as each appointment says, and returns every break
   in order.
-- A forecast gives the colors, bands and breaks that following the same calendar does.
-- A calendar is refused exactly when its days are out of order. The refusal names the first
-  appointment that's too early, and nothing changes.
-- Following a plan's calendar, on the lock that it was made for, never breaks it or changes its
-  limit, and adds no damage that takes a millimeter into the reserve or further in. Afterward, the
-  hair that doesn't match is exactly the shortfalls.
-- A plan's zones obey the rules above, and no plan that obeys them is better by the four that rank
-  them. Its calendar is all on its day, and gives each millimeter just its zone's products, in order.
+- A forecast gives the same colors, bands and breaks as following its calendar would.
+- A calendar is refused exactly when an appointment is earlier than the one before it, or than the
+  lock's own day. The refusal names the first such appointment, and nothing changes.
+
+**Plans**
+
+- A plan's zones obey the rules in "Planning a correction", and no allowed plan ranks higher.
+- Its calendar is all on its day, and gives each millimeter just its zone's products, in order.
+- If the lock hasn't changed since the plan was made, following that calendar never breaks it or
+  changes its limit. Any hair that it damages still has the reserve to spare. Afterward, the hair that
+  doesn't match is exactly the shortfalls.
 - Shortfalls come root first, each with the right reason and its greatest contrast. Two that touch
   have different reasons.
 - A plan is refused exactly when its day is past, and the refusal gives the lock's day. Planning can
   only read the lock, which the compiler checks.
 
-The proofs are about the Stet source, and about calls that return. They take a segment's color as
-given, and don't cover the generated C or running out of memory. Every index and sum is proved to be
-in range.
+Every index and sum is also proved to be in range.
 
-A released hair.h lists the two `every method` claims, about a lock's nature and its limit, as not
-proved. `stet prove` does prove them, for the five methods that change a lock, and the header lists
-the same facts as proved under each method. They wouldn't cover a function added to hair.stet or one
-of its parts that changed a lock without being its method. There's none today.
+**Where the proofs stop.** The formula that turns pigment and dyes into a color is only tested. So
+the rules for bands and plans are proved for whatever colors it gives. The proofs are about the Stet
+source, and about calls that return. They don't cover the generated C or running out of memory.
+
+A released hair.h lists two `every method` claims as not proved. They say that a lock's natural
+pigment and growth never change, and that only `set_limit` and `follow` change its limit. Both are
+proved for every call that changes a lock, and the header lists the same facts under each of those.
+A function added later would be covered only if it's a method of `Lock`.
 
 ## What's only tested
 
