@@ -19,17 +19,27 @@ compile hosts/c/studio.c -fsanitize=address,undefined -fno-sanitize-recover=all
 dist/studio dist/swatches.svg > dist/studio.txt
 diff hosts/c/studio.expected dist/studio.txt
 
-# Callers copy the examples in README.md. This takes one's number, and the lines that it should print.
+# Callers copy the examples in README.md. This prints the one under a heading.
+example() {
+  awk -v wanted="## $1" '/^## / { heading = $0 } /^```/ { inside = /^```c$/ && heading == wanted; next } inside' README.md
+}
+
+# This takes an example's heading, and the lines that it should print.
 check_example() {
-  awk -v wanted="$1" '/^```/ { inside = /^```c$/ && ++seen == wanted; next } inside' README.md > dist/example.c
+  example "$1" > dist/example.c
   shift
   compile dist/example.c -fsanitize=address,undefined -fno-sanitize-recover=all
   dist/example > dist/example.txt
   printf '%s\n' "$@" | diff - dist/example.txt
 }
 
-check_example 1 'a band from 12 to 20 mm'
-check_example 2 'formula 1 from 18 to 26 mm' '24 to 26 mm will be 61 off'
+check_example 'Call it' 'a band from 12 to 20 mm'
+check_example 'Planning a correction' 'formula 1 from 18 to 26 mm' '24 to 26 mm will be 61 off'
+
+# A call that runs out of memory leaks what it held, so this one can't look for leaks.
+example 'When a call stops' > dist/remake.h
+compile hosts/c/memory.c -iquote dist -fsanitize=address,undefined -fno-sanitize-recover=all
+ASAN_OPTIONS=detect_leaks=0 dist/memory
 
 compile hosts/c/large.c
 dist/large
