@@ -87,7 +87,7 @@ static void test_refusals(void) {
   };
   for (size_t i = 0; i < sizeof bad / sizeof *bad; i++) {
     calendar[1] = (hair_Appointment){30, {.kind = hair_Service_treat, .treat = bad[i]}};
-    EXPECT(hair_try_Lock_follow(NULL, &lock, both, &followed) != hair_RETURNED);
+    EXPECT(hair_try_Lock_follow(NULL, &lock, both, &followed) == hair_PANICKED);
   }
 
   hair_Appointment unbookable[] = {
@@ -99,7 +99,7 @@ static void test_refusals(void) {
   };
   for (size_t i = 0; i < sizeof unbookable / sizeof *unbookable; i++) {
     calendar[1] = unbookable[i];
-    EXPECT(hair_try_Lock_follow(NULL, &lock, both, &followed) != hair_RETURNED);
+    EXPECT(hair_try_Lock_follow(NULL, &lock, both, &followed) == hair_PANICKED);
   }
 
   EXPECT(hair_Lock_day(&lock) == 0 && hair_Lock_length(&lock) == 100);
@@ -111,7 +111,7 @@ static void test_refusal_with_a_heap(void) {
   hair_Heap heap = {0};
   hair_Lock lock;
   EXPECT(hair_try_Lock_new(&heap, &brown, 100, &lock) == hair_RETURNED);
-  EXPECT(hair_try_Lock_cut(&heap, &lock, -1) != hair_RETURNED);
+  EXPECT(hair_try_Lock_cut(&heap, &lock, -1) == hair_PANICKED);
   EXPECT(hair_try_Lock_cut(&heap, &lock, 50) == hair_HEAP_LOST);
 }
 
@@ -219,7 +219,7 @@ static void test_new_limit(void) {
   EXPECT(!hair_Lock_set_limit(&lock, 400).is_some && hair_Lock_limit(&lock) == 400);
 
   hair_BreakageOrNone broken;
-  EXPECT(hair_try_Lock_set_limit(NULL, &lock, -1, &broken) != hair_RETURNED);
+  EXPECT(hair_try_Lock_set_limit(NULL, &lock, -1, &broken) == hair_PANICKED);
   EXPECT(hair_Lock_limit(&lock) == 400 && hair_Lock_length(&lock) == 100);
 
   broken = hair_Lock_set_limit(&lock, 399);
@@ -248,11 +248,17 @@ static void test_booked_limit(void) {
   hair_drop_Lock(&lock);
 }
 
+// A number that's out of range has just one status.
+static bool has_returned(hair_TryStatus status) {
+  EXPECT(status == hair_RETURNED || status == hair_PANICKED);
+  return status == hair_RETURNED;
+}
+
 static bool is_planned(hair_Request request) {
   hair_Lock lock;
   hair_Lock_new(&brown, 100, &lock);
   hair_PlanOrPastDay plan;
-  bool accepted = hair_try_Lock_plan(NULL, &lock, &request, &plan) == hair_RETURNED;
+  bool accepted = has_returned(hair_try_Lock_plan(NULL, &lock, &request, &plan));
   if (accepted) {
     EXPECT(plan.kind == hair_PlanOrPastDay_ok);
     hair_drop_Plan(&plan.ok);
@@ -305,16 +311,16 @@ static bool is_accepted(int number, int64_t value) {
   hair_Treatment treatment = {{dye, n[STRENGTH], n[HARSHNESS]}, {0, n[TO]}};
 
   hair_Lock lock;
-  if (hair_try_Lock_new(NULL, &nature, n[LENGTH], &lock) != hair_RETURNED) return false;
+  if (!has_returned(hair_try_Lock_new(NULL, &nature, n[LENGTH], &lock))) return false;
 
   hair_NothingOrPastDay grown;
   hair_BreakageOrNone broken;
   hair_BandList bands;
-  bool accepted = hair_try_Lock_grow_until(NULL, &lock, n[DAY], &grown) == hair_RETURNED
-    && hair_try_Lock_treat(NULL, &lock, &treatment, &broken) == hair_RETURNED
-    && hair_try_Lock_cut(NULL, &lock, n[CUT]) == hair_RETURNED
-    && hair_try_Lock_set_limit(NULL, &lock, n[NEW_LIMIT], &broken) == hair_RETURNED
-    && hair_try_Lock_bands(NULL, &lock, n[TOLERANCE], &bands) == hair_RETURNED;
+  bool accepted = has_returned(hair_try_Lock_grow_until(NULL, &lock, n[DAY], &grown))
+    && has_returned(hair_try_Lock_treat(NULL, &lock, &treatment, &broken))
+    && has_returned(hair_try_Lock_cut(NULL, &lock, n[CUT]))
+    && has_returned(hair_try_Lock_set_limit(NULL, &lock, n[NEW_LIMIT], &broken))
+    && has_returned(hair_try_Lock_bands(NULL, &lock, n[TOLERANCE], &bands));
   if (accepted) hair_drop_BandList(&bands);
   hair_drop_Lock(&lock);
   return accepted;
