@@ -25,6 +25,10 @@
 12. Planning leaves the lock alone.
 13. A lock's limit is the last one that it was given. Nothing else changes it.
 14. No call changes a lock's natural pigment or its rate of growth.
+15. A call that's refused for a number out of range leaves the lock as it was, and its status isn't
+    that of a call that ran out of memory.
+16. A call that only reads a lock leaves it as it was, even if memory runs out. Only a call that
+    changes a lock can lose it that way. This rule and the last are for calls with no `hair_Heap`.
 
 ## Other rules
 - A lock breaks straight after the treatment or the new limit, and the broken segment is lost with

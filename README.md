@@ -63,9 +63,58 @@ out/hair.h describes every field and its range. Positions are millimeters from t
 micrometers a day, and shares are thousandths. Free each result that holds a list with its
 `hair_drop_…` function. A lock that's being changed belongs to one thread.
 
-A number that's out of range aborts the process. To get a status instead, compile out/hair_try.c too
-and call the `hair_try_…` form, as hosts/c/tests.c does. Pass NULL for its heap: with a
-`hair_Heap`, one number that's out of range loses every lock that was made with that heap.
+## When a call stops
+
+A number that's out of range aborts the process, and so does running out of memory. To get a status
+instead, compile out/hair_try.c too and call the `hair_try_…` form. Pass NULL for its heap: with a
+`hair_Heap`, any call that stops loses every lock that was made with that heap, even for one number
+that's out of range. With NULL, the rule is:
+
+| Status | When | The lock is |
+|-|-|-|
+| `hair_PANICKED` | A number was out of range, in any call | As it was |
+| `hair_OUT_OF_MEMORY` | Memory ran out in a call that only reads the lock | As it was |
+| `hair_OUT_OF_MEMORY` | Memory ran out in a call that changes the lock | **Lost** |
+
+The calls that change a lock are `grow_until`, `treat`, `cut`, `set_limit` and `follow`. If `new`
+stops, it has made no lock. A call that stops gives no result, so there's none to read or free.
+
+**Never use a lost lock again, and don't free it,** with `hair_drop_Lock` or any other way. It may be
+half changed, and nothing marks it as lost, so a later call can give a wrong answer or end the
+process. Its memory is leaked, as is whatever any call was working with when memory ran out. Your
+other locks and earlier results are unharmed.
+
+**To get it back,** make a new lock and follow its calendar. The library can't give you that
+calendar, so keep it as you go:
+
+1. Keep the nature and the length that you gave `new`, with the limit that the lock had then.
+2. Keep an appointment for each change, in order: every treatment, wash, cut and new limit, and a
+   `look` for each `grow_until`. Leave out any call that was refused.
+3. End with the change that ran out of memory, or all of its appointments if it was a `follow`. That
+   makes the change, so don't also try the call again.
+4. Once there's memory to spare, call `new` and `follow`, as below. The new lock can go where the
+   lost one was. You get all of its breaks again, with any that the last change caused.
+
+```c
+#include "hair.h"
+
+// Makes a lost lock again, and gives its breaks. If this returns false, there's still no lock.
+bool remake(hair_Lock *lock, const hair_Nature *nature, int64_t length, hair_AppointmentSlice calendar,
+            hair_BreakageList *breaks) {
+  if (hair_try_Lock_new(NULL, nature, length, lock) != hair_RETURNED) return false;
+
+  hair_BreakageListOrOutOfOrder followed;
+  hair_TryStatus status = hair_try_Lock_follow(NULL, lock, calendar, &followed);
+  if (status == hair_OUT_OF_MEMORY) return false;  // It's lost again, so don't free it.
+  if (status != hair_RETURNED || followed.kind != hair_BreakageListOrOutOfOrder_ok) {
+    hair_drop_Lock(lock);  // The calendar was refused, so this lock is still untreated.
+    return false;
+  }
+
+  *breaks = followed.ok;
+  return true;
+}
+```
 
 ## The chemistry
 
@@ -258,6 +307,8 @@ A function added later would be covered only if it's a method of `Lock`.
 - That a plan's appointments are one for each product of each zone, root first, or else one look.
 - The C interface. test/hosts.sh runs the C tests, the studio and the examples above under the
   sanitizers, and then the longest lock that the ranges allow.
+- The rule in "When a call stops", and its steps for a lost lock. At each step of one busy lock's
+  life, every allocation of each call is made to fail in turn, and numbers out of range are tried.
 
 Whole locks, with their colors, bands and breaks, are also compared with a plain model, on generated
 calendars, on years of many dyes and through many new limits. So are plans, and zones are compared
