@@ -161,6 +161,10 @@ the lock or to where either number changes, whichever comes first.
 - A stripe with untreated hair on both sides, even if it was bleached twice.
 - A patch with soft edges, where no single millimeter's step is more than the tolerance.
 - A strip that a retouch missed. After an all-over lightening, the hair beside it may be marked.
+- A line between level counts, even at a real bleach overlap. **Products are counted and not
+  weighed,** so one weak lightener on the hair around an overlap levels the counts, and takes its
+  mark away. A second coat marks the hair around it instead, so the side that's marked needn't be the
+  paler one. Following a plan can lead there too.
 
 ## Planning a correction
 

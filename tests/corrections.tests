@@ -179,3 +179,15 @@ test "one worn millimeter keeps a formula off the sound hair around it" {
   expect shortfalls_of(plan)
     == [(0, 3, :too_narrow, 94), (3, 4, :too_fragile, 94), (4, 5, :too_narrow, 94)]
 }
+
+// README.md warns of the rest.
+
+test "a plan can take the mark off an overlap that still shows" {
+  lock = lock_after([visit(0, strong), visit(60, strong, 0, 30)])
+  plan = lock.plan_for(target: lock.colors()[24], shelf: [[lightener(50, 10)]])
+  expect zones_of(plan) == [(0, 24, :formula(0)), (24, 30, :alone), (30, 324, :formula(0))]
+
+  forecast = lock.forecast(plan.calendar, 10)
+  expect lock.bands(10).size == 1 and forecast.bands.is_empty()
+  expect contrast_of(forecast.colors[23], forecast.colors[24]) == 57
+}

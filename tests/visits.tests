@@ -2,6 +2,7 @@
 
 import ../hair { Appointment, Day, Lock, Nature, Treatment, tip }
 import ../product { Color, Dye, Product }
+import ../samples { lightener }
 import ../span { Span }
 
 const bleach = Product { action: :lighten, strength: 700, harshness: 250 }
@@ -127,7 +128,7 @@ test "exact retouches never leave a band" (products: List<Product>, waits: List<
   expect marks(lock_after(calendar)) == []
 }
 
-// README.md gives the next three as limits.
+// README.md gives the rest as limits.
 
 test "a stripe with untreated hair on both sides isn't marked" {
   lock = lock_after(visit(0, [bleach, bleach], 100, 110))
@@ -149,4 +150,19 @@ test "a strip that a retouch missed isn't marked, though its neighbors may be" {
   expect marks(lock_after(missed)) == []
   expect marks(lock_after(missed + visit(61, [bleach]))).map(band => (band.0, band.1))
     == [(0, 20), (24, 324)]
+}
+
+test "products are counted and not weighed, so a weak one can hide an overlap or move its mark" {
+  overlap = visit(0, [bleach]) + visit(60, [bleach], 0, 30)
+  expect marks(lock_after(overlap)) == [(24, 30, 61)]
+
+  weak = lightener(50, 10)
+  around = visit(60, [weak], 0, 24) + visit(60, [weak], 30)
+  level = lock_after(overlap + around)
+  stripe = Color { red: 222, green: 188, blue: 142 }
+  rest = Color { red: 173, green: 131, blue: 85 }
+  expect level.colors() == List.filled(24, rest) + List.filled(6, stripe) + List.filled(294, rest)
+  expect marks(level) == []
+
+  expect marks(lock_after(overlap + around + around)) == [(0, 24, 54), (30, 324, 54)]
 }
