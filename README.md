@@ -166,6 +166,11 @@ the lock or to where either number changes, whichever comes first.
   mark away. A second coat marks the hair around it instead, so the side that's marked needn't be the
   paler one. Following a plan can lead there too.
 
+**A band doesn't always mean a careless retouch.** Any all-over dye or lightener on a later visit can
+make a band of the old lengths, with the regrowth line as its edge. It gives the old lengths a second
+layer, and the regrowth its first. So a gloss over grown-out bleach can mark everything from that
+line to the tip, even though it softens the line.
+
 ## Planning a correction
 
 This lock's retouch missed a strip. The program prints `formula 1 from 18 to 26 mm`, and then

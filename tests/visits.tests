@@ -2,7 +2,7 @@
 
 import ../hair { Appointment, Day, Lock, Nature, Treatment, tip }
 import ../product { Color, Dye, Product }
-import ../samples { lightener }
+import ../samples { gloss, lightener }
 import ../span { Span }
 
 const bleach = Product { action: :lighten, strength: 700, harshness: 250 }
@@ -165,4 +165,13 @@ test "products are counted and not weighed, so a weak one can hide an overlap or
   expect marks(level) == []
 
   expect marks(lock_after(overlap + around + around)) == [(0, 24, 54), (30, 324, 54)]
+}
+
+test "any later all-over dye or lightener can make a band of the old lengths" {
+  regrown = visit(0, [bleach]) + [Appointment { day: 60, service: :look }]
+  expect marks(lock_after(regrown)) == [] and line_at(lock_after(regrown), 24) == 94
+  expect marks(lock_after(regrown + visit(60, [gloss]))) == [(24, 324, 69)]
+
+  idle = Product { ..each(gloss, bleach), strength: 0 }
+  expect marks(lock_after(regrown + visit(60, [idle]))) == [(24, 324, 94)]
 }
