@@ -233,6 +233,11 @@ it **matches**. Of the plans that are allowed, you get the one with:
 4. Then the earlier choice at the first millimeter from the root where they differ. Leaving alone
    comes first, and then the shelf in order.
 
+**A plan will spend all of the hair's strength for any gain, and the `reserve` is the only guard
+against that.** Harshness only settles ties. So with no reserve, a plan may take the whole lock to its
+limit to bring a contrast of 94 down to 93, and any harshness after that breaks it at the root. Set the
+reserve to the damage that the hair should still be able to take afterward.
+
 Its **calendar** has an appointment for each product of each zone, root first, or just looks on the
 day if nothing is treated. Its **shortfalls** are the hair that won't match, each with its greatest
 contrast with the target, and the first of these reasons that fits:

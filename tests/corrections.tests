@@ -191,3 +191,18 @@ test "a plan can take the mark off an overlap that still shows" {
   expect lock.bands(10).size == 1 and forecast.bands.is_empty()
   expect contrast_of(forecast.colors[23], forecast.colors[24]) == 57
 }
+
+test "only the reserve keeps a plan from spending all of the hair's strength for any gain" {
+  harsh = lightener(10, 1000)
+  var lock = lock_after([])
+
+  guarded = lock.plan_for(day: 0, shelf: [[harsh]], reserve: 1)
+  expect zones_of(guarded) == [(0, 300, :alone)]
+  expect shortfalls_of(guarded) == [(0, 300, :no_formula, 94)]
+
+  plan = lock.plan_for(day: 0, shelf: [[harsh]], reserve: 0)
+  expect zones_of(plan) == [(0, 300, :formula(0))]
+  expect shortfalls_of(plan) == [(0, 300, :no_formula, 93)]
+  expect lock.follow(plan.calendar).is_empty()
+  for at in 0..300 { expect lock.segment(at)?.damage == lock.limit() }
+}
