@@ -1,11 +1,7 @@
 # Notes
 
 ## Open questions about the spec
-- **What should a new limit do to hair that's already damaged beyond it?** The ticket doesn't say.
-  For now the lock breaks at once, as SPEC.md and rule 4 have it, and the break is reported like a
-  treatment's. So a limit that's typed too low loses hair for good, unless it's forecast first. We
-  could refuse such a limit instead, but the ticket lets it be any that a new lock may have. Or the
-  hair could hold until it's next treated, but then rule 4 would have to change.
+None.
 
 ## Rules that must always hold
 1. A treatment changes only the hair that it touched.

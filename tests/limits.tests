@@ -91,6 +91,7 @@ test "hair that's already over a new limit breaks at once, nearest the root" {
 test "a new limit can take all of the hair, and can be given to a lock with none" {
   var lock = lock_after([on(copper)])
   expect lock.set_limit(39) == Breakage { day: 0, at: 0, lost: 300, damage: 40 }
+  expect lock.set_limit(1000) is none and lock.length() == 0
   expect lock.set_limit(0) is none and lock.limit() == 0
 }
 
