@@ -18,6 +18,7 @@ dist/tests
 compile hosts/c/studio.c -fsanitize=address,undefined -fno-sanitize-recover=all
 dist/studio dist/swatches.svg > dist/studio.txt
 diff hosts/c/studio.expected dist/studio.txt
+sh hosts/c/outputs.sh
 
 # Callers copy the examples in README.md. This prints the one under a heading.
 example() {
