@@ -18,6 +18,9 @@ dist/tests
 compile hosts/c/studio.c -fsanitize=address,undefined -fno-sanitize-recover=all
 dist/studio dist/swatches.svg > dist/studio.txt
 diff hosts/c/studio.expected dist/studio.txt
+
+# This sets the studio's buffering with stdbuf, which doesn't work under the sanitizers.
+compile hosts/c/studio.c
 sh hosts/c/outputs.sh
 
 # Callers copy the examples in README.md. This prints the one under a heading.
