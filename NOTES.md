@@ -25,6 +25,7 @@ None.
     that of a call that ran out of memory.
 16. A call that only reads a lock leaves it as it was, even if memory runs out. Only a call that
     changes a lock can lose it that way. This rule and the last are for calls with no `hair_Heap`.
+17. The studio exits 0 only if all of its report and its swatches were written.
 
 ## Other rules
 - A lock breaks straight after the treatment or the new limit, and the broken segment is lost with

@@ -12,7 +12,8 @@ calendar of treatments would leave bands or break the hair. It can also plan a c
     out/studio out/swatches.svg
 
 That prints a report on two invented clients, and draws their swatches with the root on the left. A
-blue bar marks a band, and a red line marks hair that broke off. Ada's ends with a correction.
+blue bar marks a band, and a red line marks hair that broke off. Ada's ends with a correction. If
+the studio can't write all of its report or its swatches, it says so on standard error and exits 1.
 
 ## Call it
 
@@ -323,6 +324,8 @@ A function added later would be covered only if it's a method of `Lock`.
   sanitizers, and then the longest lock that the ranges allow.
 - The rule in "When a call stops", and its steps for a lost lock. At each step of one busy lock's
   life, every allocation of each call is made to fail in turn, and numbers out of range are tried.
+- That the studio exits 0 only if all of its report and its swatches were written, with full disks
+  and closed outputs.
 
 Whole locks, with their colors, bands and breaks, are also compared with a plain model, on generated
 calendars, on years of many dyes and through many new limits. So are plans, and zones are compared

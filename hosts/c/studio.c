@@ -192,6 +192,16 @@ static void bea(void) {
   hair_drop_Lock(&lock);
 }
 
+// Returns whether everything was written, and says so on standard error if it wasn't.
+static bool close_output(FILE *file, const char *name) {
+  bool has_failed = ferror(file);
+  if (fclose(file) != 0 || has_failed) {
+    perror(name);
+    return false;
+  }
+  return true;
+}
+
 int main(int count, char **arguments) {
   if (count != 2) {
     fputs("usage: studio SWATCHES.svg\n", stderr);
@@ -212,9 +222,8 @@ int main(int count, char **arguments) {
   bea();
   fputs("</svg>\n", svg);
 
-  bool has_failed = ferror(svg);
-  if (fclose(svg) != 0 || has_failed) {
-    perror(arguments[1]);
-    return 1;
-  }
+  // The swatches go first. If standard output began closed, they have its descriptor until then.
+  bool has_swatches = close_output(svg, arguments[1]);
+  bool has_report = close_output(stdout, "standard output");
+  return has_swatches && has_report ? 0 : 1;
 }
