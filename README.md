@@ -99,7 +99,7 @@ calendar, so keep it as you go:
 ```c
 #include "hair.h"
 
-// Makes a lost lock again, and gives its breaks. If this returns false, there's still no lock.
+// Makes a lost lock again, and gives you its breaks to free. If this returns false, there's still no lock.
 bool remake(hair_Lock *lock, const hair_Nature *nature, int64_t length, hair_AppointmentSlice calendar,
             hair_BreakageList *breaks) {
   if (hair_try_Lock_new(NULL, nature, length, lock) != hair_RETURNED) return false;
@@ -239,8 +239,8 @@ against that.** Harshness only settles ties. So with no reserve, a plan may take
 limit to bring a contrast of 94 down to 93, and any harshness after that breaks it at the root. Set the
 reserve to the damage that the hair should still be able to take afterward.
 
-Its **calendar** has an appointment for each product of each zone, root first, or just looks on the
-day if nothing is treated. Its **shortfalls** are the hair that won't match, each with its greatest
+A plan's **calendar** has an appointment for each product of each zone, root first, or just looks on
+the day if nothing is treated. Its **shortfalls** are the hair that won't match, each with its greatest
 contrast with the target, and the first of these reasons that fits:
 
 - `too_narrow`: a safe choice would have matched that millimeter.
@@ -322,8 +322,8 @@ A function added later would be covered only if it's a method of `Lock`.
 - That a plan's appointments are one for each product of each zone, root first, or else one look.
 - The C interface. test/hosts.sh runs the C tests, the studio and the examples above under the
   sanitizers, and then the longest lock that the ranges allow.
-- The rule in "When a call stops", and its steps for a lost lock. At each step of one busy lock's
-  life, every allocation of each call is made to fail in turn, and numbers out of range are tried.
+- The rule in "When a call stops", and its steps for a lost lock. Through one busy lock's life, each
+  call has every allocation fail in turn, and numbers out of range are tried at each step.
 - That the studio exits 0 only if all of its report and its swatches were written, with full disks
   and closed outputs.
 
