@@ -1,15 +1,6 @@
 import ./product { Dye }
+import ./salon { brown, cut, look, on, visit }
 import ./samples { bleach, direct_red, permanent_black, shampoo, tint }
-
-const brown = Nature { eumelanin: 500, pheomelanin: 400, growth: 400, damage_limit: 1000 }
-
-fn on(product: Product, from: Size = 0, to: Size = tip) -> Treatment {
-  Treatment { product, span: Span { from, to } }
-}
-
-fn visit(day: Day, product: Product, from: Size = 0, to: Size = tip) -> Appointment {
-  Appointment { day, service: :treat(on(product, from, to)) }
-}
 
 fn Lock.treated_days(self, at: Int) -> List<Day> { @history(at).map(entry => entry.day) }
 
@@ -128,8 +119,8 @@ test "a calendar grows, treats and cuts, and keeps one day's appointments in ord
   breaks = lock.follow([
     visit(30, bleach(500)),
     visit(30, tint(direct_red, 1000), 0, 10),
-    Appointment { day: 30, service: :cut(50) },
-    Appointment { day: 60, service: :look },
+    cut(30, 50),
+    look(60),
   ])
 
   expect breaks.is_empty() and lock.day() == 60 and lock.length() == 62

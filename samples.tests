@@ -28,6 +28,8 @@ pub fn lightener(strength: Permille, harshness: Size) -> Product {
   Product { action: :lighten, strength, harshness }
 }
 
+pub const gentle_shampoo = Product { ..shampoo(600), harshness: 0 }
+
 pub const mild = lightener(300, 100)
 pub const medium = lightener(500, 180)
 pub const strong = lightener(700, 250)
@@ -42,4 +44,14 @@ pub const gloss = Product {
   action: :dye(Dye { color: Color { red: 130, green: 100, blue: 70 }, fade: 50, resistance: 100 }),
   strength: 400,
   harshness: 0,
+}
+
+pub const lilac = Product {
+  action: :dye(Dye {
+    color: Color { red: 170, green: 150, blue: 210 },
+    fade: 200,
+    resistance: 100,
+  }),
+  strength: 600,
+  harshness: 10,
 }

@@ -1,11 +1,11 @@
 // Color corrections that a colorist might ask for, and the plan that each should get.
 
 import ../bands { contrast_of }
-import ../hair { Appointment, Day, Lock, Nature, PastDay, Plan, Request, Treatment, tip }
+import ../hair { Day, Lock, PastDay, Plan, Request, tip }
 import ../product { Color, Formula, Product }
+import ../salon { cut, lock_after, look, visit }
 import ../samples { copper, gloss, lightener, medium, mild, strong }
 import ../shortfalls { Reason }
-import ../span { Span }
 import ../zones { Choice }
 
 const honey = Color { red: 170, green: 127, blue: 82 }
@@ -22,18 +22,6 @@ fn Lock.plan_for(
 ) -> Plan {
   formulas = shelf.map(products => Formula { products })
   @plan(Request { day, target, tolerance: 10, shelf: formulas, narrowest, reserve })
-}
-
-fn visit(day: Day, product: Product, from: Size = 0, to: Size = tip) -> Appointment {
-  Appointment { day, service: :treat(Treatment { product, span: Span { from, to } }) }
-}
-
-fn look(day: Day) -> Appointment { Appointment { day, service: :look } }
-
-fn lock_after(calendar: [Appointment], damage_limit: Size = 1000) -> Lock {
-  var lock = Lock.new(Nature { eumelanin: 500, pheomelanin: 400, growth: 400, damage_limit }, 300)
-  expect lock.follow(calendar).is_empty()
-  lock
 }
 
 fn missed_strip() -> Lock { lock_after([visit(0, strong), visit(60, strong, 0, 18)]) }
@@ -142,13 +130,13 @@ test "with nothing to put on, the calendar just looks" {
 }
 
 test "a lock that's shorter than the narrowest width is one zone" {
-  lock = lock_after([Appointment { day: 0, service: :cut(3) }])
+  lock = lock_after([cut(0, 3)])
   expect zones_of(lock.plan_for(day: 0, narrowest: each(5, Int.max_value())))
     == [(0, 3, :formula(2))]
 }
 
 test "a lock with no hair has no zones" {
-  plan = lock_after([Appointment { day: 0, service: :cut(0) }]).plan_for(day: 0)
+  plan = lock_after([cut(0, 0)]).plan_for(day: 0)
   expect plan.zones.is_empty() and plan.shortfalls.is_empty() and plan.calendar == [look(0)]
 }
 

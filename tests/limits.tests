@@ -1,30 +1,12 @@
 // Strand tests that show a lock to be weaker or stronger than its limit said.
 
-import ../hair { Appointment, Breakage, Day, Entry, Lock, Nature, OutOfOrder, Treatment, tip }
-import ../product { Color, Product }
+import ../hair { Breakage, Entry, OutOfOrder }
+import ../product { Color }
+import ../salon { lock_after, look, new_limit, on, visit }
 import ../samples { copper, gloss, strong }
-import ../span { Span }
-
-fn on(product: Product, from: Size = 0, to: Size = tip) -> Treatment {
-  Treatment { product, span: Span { from, to } }
-}
-
-fn visit(day: Day, treatment: Treatment) -> Appointment {
-  Appointment { day, service: :treat(treatment) }
-}
-
-fn new_limit(day: Day, limit: Size) -> Appointment {
-  Appointment { day, service: :set_limit(limit) }
-}
-
-fn lock_after(treatments: [Treatment], damage_limit: Size = 1000) -> Lock {
-  var lock = Lock.new(Nature { eumelanin: 500, pheomelanin: 400, growth: 400, damage_limit }, 300)
-  for treatment in treatments { expect lock.treat(treatment) is none }
-  lock
-}
 
 test "a new limit changes just the number" {
-  var lock = lock_after([on(copper)])
+  var lock = lock_after([visit(0, copper)])
   expect lock.limit() == 1000
   expect lock.set_limit(600) is none
   expect lock.limit() == 600 and lock.day() == 0 and lock.length() == 300
@@ -37,10 +19,10 @@ test "a new limit changes just the number" {
 
 test "a lock is just as if it had always had its new limit" {
   limit = each(290, 1000, 1001)
-  var lock = lock_after([on(strong)])
+  var lock = lock_after([visit(0, strong)])
   expect lock.set_limit(limit) is none
   expect lock.treat(on(copper, 100, 110)) is none
-  expect lock == lock_after([on(strong), on(copper, 100, 110)], limit)
+  expect lock == lock_after([visit(0, strong), visit(0, copper, 100, 110)], limit)
 
   // So the copper is still a toner.
   expect lock.bands(10).is_empty()
@@ -48,7 +30,7 @@ test "a lock is just as if it had always had its new limit" {
 
 test "hair that's weaker than we thought breaks at an overlap" {
   is_revised = each(false, true)
-  var lock = lock_after([on(strong)])
+  var lock = lock_after([visit(0, strong)])
   if is_revised { expect lock.set_limit(400) is none }
   lock.grow_until(60)
   expect lock.treat(on(strong, 0, 30))
@@ -56,7 +38,7 @@ test "hair that's weaker than we thought breaks at an overlap" {
 }
 
 test "hair that's stronger than we thought takes more, but doesn't come back" {
-  var lock = lock_after(List.filled(4, on(strong)))
+  var lock = lock_after(List.filled(4, visit(0, strong)))
   expect lock.set_limit(1250) is none
   expect lock.treat(on(strong)) is none
   expect lock.treat(on(strong, 100, 200)) == Breakage { day: 0, at: 100, lost: 200, damage: 1500 }
@@ -80,7 +62,7 @@ test "a limit may be at either end of its range" {
 }
 
 test "hair that's already over a new limit breaks at once, nearest the root" {
-  var lock = lock_after([on(strong, 100, 110), on(strong, 200), on(strong, 200)])
+  var lock = lock_after([visit(0, strong, 100, 110), visit(0, strong, 200), visit(0, strong, 200)])
   lock.grow_until(60)
   expect lock.set_limit(500) is none
   expect lock.set_limit(249) == Breakage { day: 60, at: 124, lost: 200, damage: 250 }
@@ -89,7 +71,7 @@ test "hair that's already over a new limit breaks at once, nearest the root" {
 }
 
 test "a new limit can take all of the hair, and can be given to a lock with none" {
-  var lock = lock_after([on(copper)])
+  var lock = lock_after([visit(0, copper)])
   expect lock.set_limit(39) == Breakage { day: 0, at: 0, lost: 300, damage: 40 }
   expect lock.set_limit(1000) is none and lock.length() == 0
   expect lock.set_limit(0) is none and lock.limit() == 0
@@ -97,7 +79,7 @@ test "a new limit can take all of the hair, and can be given to a lock with none
 
 test "a booked limit shows in a forecast, and is only kept when it's followed" {
   var lock = lock_after([])
-  calendar = [visit(0, on(strong)), new_limit(30, 400), visit(60, on(strong, 0, 30))]
+  calendar = [visit(0, strong), new_limit(30, 400), visit(60, strong, 0, 30)]
   broken = Breakage { day: 60, at: 24, lost: 300, damage: 500 }
   expect lock.forecast(calendar, 10).breaks == [broken] and lock.limit() == 1000
   expect lock.follow(calendar) == [broken] and lock.limit() == 400
@@ -108,20 +90,17 @@ test "a booked limit takes effect in its place among the day's appointments" {
   expect early.set_limit(200) is none
   var late = copy early
 
-  expect early.follow([new_limit(10, 300), visit(10, on(strong))]).is_empty()
+  expect early.follow([new_limit(10, 300), visit(10, strong)]).is_empty()
   expect early.length() == 304 and early.limit() == 300
 
-  expect late.follow([visit(10, on(strong)), new_limit(10, 300)])
+  expect late.follow([visit(10, strong), new_limit(10, 300)])
     == [Breakage { day: 10, at: 0, lost: 304, damage: 250 }]
   expect late.length() == 0 and late.limit() == 300
 }
 
 test "a calendar that's out of order sets no limit" {
   var lock = lock_after([])
-  calendar = each(
-    [new_limit(30, 400), Appointment { day: 20, service: :look }],
-    [Appointment { day: 30, service: :look }, new_limit(20, 400)],
-  )
+  calendar = each([new_limit(30, 400), look(20)], [look(30), new_limit(20, 400)])
 
   expect lock.forecast(calendar, 10) fails OutOfOrder { index: 1 }
   expect lock.follow(calendar) fails OutOfOrder { index: 1 }
@@ -129,8 +108,8 @@ test "a calendar that's out of order sets no limit" {
 }
 
 test "a booked limit breaks worn hair on its day, even if the next one is higher" {
-  var lock = lock_after([on(strong, 100)])
-  calendar = [new_limit(30, 249), new_limit(30, 2000), Appointment { day: 60, service: :look }]
+  var lock = lock_after([visit(0, strong, 100)])
+  calendar = [new_limit(30, 249), new_limit(30, 2000), look(60)]
   broken = Breakage { day: 30, at: 112, lost: 200, damage: 250 }
   expect lock.forecast(calendar, 10).breaks == [broken] and lock.length() == 300
   expect lock.follow(calendar) == [broken]
