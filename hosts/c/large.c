@@ -2,11 +2,10 @@
 #include <time.h>
 #include "expect.h"
 #include "hair.h"
+#include "samples.h"
 
 enum { LAST_DAY = 36525, FORMULAS = 50 };
 
-static const hair_Product shampoo = {{.kind = hair_Action_wash}, .strength = 600, .harshness = 1};
-static const hair_Product bleach = {{.kind = hair_Action_lighten}, .strength = 800, .harshness = 380};
 static const hair_Product dye = {
   {.kind = hair_Action_dye, .dye = {.color = {70, 26, 18}, .fade = 1, .resistance = 250}},
   .strength = 600,
@@ -17,7 +16,7 @@ static hair_Appointment calendar[2 * LAST_DAY];
 static size_t booked;
 
 static void book(int day, hair_Product product, int64_t to) {
-  calendar[booked++] = (hair_Appointment){day, {.kind = hair_Service_treat, .treat = {product, {0, to}}}};
+  calendar[booked++] = visit(day, product, 0, to);
 }
 
 static void report_time(const char *what, clock_t start) {
@@ -34,8 +33,8 @@ static size_t time_plan(const char *what, const hair_Lock *lock, int64_t narrowe
   hair_Product products[FORMULAS][3];
   hair_Formula shelf[FORMULAS];
   for (int i = 0; i < FORMULAS; i++) {
-    products[i][0] = (hair_Product){{.kind = hair_Action_lighten}, .strength = 20 * i, .harshness = 5 * i};
-    products[i][1] = shampoo;
+    products[i][0] = lightener(20 * i, 5 * i);
+    products[i][1] = shampoo(600);
     products[i][2] = shade(i, 50);
     shelf[i] = (hair_Formula){{products[i], 3}};
   }
@@ -65,13 +64,11 @@ static size_t time_plan(const char *what, const hair_Lock *lock, int64_t narrowe
 
 // A 10 m lock with 50 dyes along all of it, on which no millimeter is like the next.
 static void test_long_plans(void) {
-  hair_Nature nature = {.eumelanin = 500, .pheomelanin = 400, .growth = 400, .damage_limit = 1000};
   hair_Lock lock;
-  hair_Lock_new(&nature, 10000, &lock);
+  hair_Lock_new(&brown, 10000, &lock);
   for (int i = 0; i < 50; i++) hair_Lock_treat(&lock, &(hair_Treatment){shade(i, 10), {0, hair_tip}});
   for (int at = 0; at < 10000; at++) {
-    hair_Product lightener = {{.kind = hair_Action_lighten}, .strength = at * 7 % 900, .harshness = at % 700};
-    hair_Lock_treat(&lock, &(hair_Treatment){lightener, {at, at + 1}});
+    hair_Lock_treat(&lock, &(hair_Treatment){lightener(at * 7 % 900, at % 700), {at, at + 1}});
   }
 
   EXPECT(time_plan("a plan for 10 m", &lock, 1) > 1000);
@@ -86,9 +83,9 @@ static void test_longest_lock(void) {
   booked = 0;
   for (int day = 0; day <= LAST_DAY; day += 30) {
     book(day, dye, day == 0 ? hair_tip : 310);
-    book(day, shampoo, hair_tip);
+    book(day, shampoo(600), hair_tip);
   }
-  book(LAST_DAY, bleach, hair_tip);
+  book(LAST_DAY, lightener(800, 380), hair_tip);
 
   hair_Nature nature = {.eumelanin = 900, .pheomelanin = 600, .growth = 10000, .damage_limit = 5000};
   hair_Lock lock;
@@ -97,7 +94,7 @@ static void test_longest_lock(void) {
   EXPECT(breaks.kind == hair_BreakageListOrOutOfOrder_ok && breaks.ok.size == 0);
   hair_drop_BreakageList(&breaks.ok);
 
-  // The tip had the first dye, all 1218 washes and the bleach.
+  // The tip had the first dye, all 1218 washes and the lightener.
   hair_EntryList history = hair_Lock_history(&lock, 375249);
   EXPECT(history.size == 1220);
   hair_drop_EntryList(&history);
@@ -130,7 +127,7 @@ static void test_many_locks(void) {
   booked = 0;
   for (int day = 0; day <= 1095; day++) {
     if (day % 42 == 0) book(day, dye, day == 0 ? hair_tip : 25);
-    book(day, shampoo, hair_tip);
+    book(day, shampoo(600), hair_tip);
   }
 
   hair_Nature nature = {.eumelanin = 900, .pheomelanin = 600, .growth = 400, .damage_limit = 5000};

@@ -2,32 +2,7 @@
 #include "expect.h"
 #include "hair.h"
 #include "remake.h"  // README.md's steps for a lost lock, which test/hosts.sh copies out.
-
-static const hair_Nature brown = {
-  .eumelanin = 500, .pheomelanin = 400, .growth = 400, .damage_limit = 1000,
-};
-
-static const hair_Product strong = {{.kind = hair_Action_lighten}, .strength = 700, .harshness = 250};
-static const hair_Product shampoo = {{.kind = hair_Action_wash}, .strength = 600, .harshness = 1};
-static const hair_Product copper = {
-  {.kind = hair_Action_dye, .dye = {.color = {150, 60, 30}, .fade = 10, .resistance = 250}},
-  .strength = 500,
-  .harshness = 40,
-};
-
-static hair_Appointment visit(int64_t day, hair_Product product, int64_t from, int64_t to) {
-  return (hair_Appointment){day, {.kind = hair_Service_treat, .treat = {product, {from, to}}}};
-}
-
-static hair_Appointment look(int64_t day) { return (hair_Appointment){day, {.kind = hair_Service_look}}; }
-
-static hair_Appointment cut(int64_t day, int64_t length) {
-  return (hair_Appointment){day, {.kind = hair_Service_cut, .cut = length}};
-}
-
-static hair_Appointment new_limit(int64_t day, int64_t limit) {
-  return (hair_Appointment){day, {.kind = hair_Service_set_limit, .set_limit = limit}};
-}
+#include "samples.h"
 
 // ---- An allocator that fails when it's told to ----
 
@@ -353,7 +328,7 @@ int main(void) {
 
   // It has each kind of step, bands, and a break from a treatment and from a new limit.
   hair_Appointment life[] = {
-    visit(0, strong, 0, hair_tip), visit(0, copper, 0, 200), look(30), visit(30, shampoo, 0, hair_tip),
+    visit(0, strong, 0, hair_tip), visit(0, copper, 0, 200), look(30), visit(30, shampoo(600), 0, hair_tip),
     cut(30, 250), look(60), visit(60, strong, 0, 30), visit(60, strong, 150, 160), new_limit(60, 600),
     visit(60, strong, 155, hair_tip), visit(60, copper, 100, 155), new_limit(60, 580), new_limit(60, 2000),
   };

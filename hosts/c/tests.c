@@ -1,10 +1,7 @@
 // Tests the library as a C program sees it.
 #include "expect.h"
 #include "hair.h"
-
-static const hair_Nature brown = {
-  .eumelanin = 500, .pheomelanin = 400, .growth = 400, .damage_limit = 1000,
-};
+#include "samples.h"
 
 static void test_growing_and_cutting(void) {
   hair_Lock lock;
@@ -41,16 +38,14 @@ static void test_history(void) {
   hair_drop_Lock(&lock);
 }
 
-static hair_Appointment bleach(int64_t day, int64_t from, int64_t to) {
-  hair_Product product = {.action = {.kind = hair_Action_lighten}, .strength = 500, .harshness = 400};
-  return (hair_Appointment){day, {.kind = hair_Service_treat, .treat = {product, {from, to}}}};
-}
-
 static void test_forecast(void) {
   hair_Lock lock;
   hair_Lock_new(&brown, 100, &lock);
 
-  hair_Appointment plan[] = {bleach(0, 0, hair_tip), bleach(0, 60, 70), bleach(30, 0, 20), bleach(30, 50, 80)};
+  hair_Appointment plan[] = {
+    visit(0, bleach(500), 0, hair_tip), visit(0, bleach(500), 60, 70),
+    visit(30, bleach(500), 0, 20), visit(30, bleach(500), 50, 80),
+  };
   hair_ForecastOrOutOfOrder forecast = hair_Lock_forecast(&lock, (hair_AppointmentSlice){plan, 4}, 10);
   EXPECT(forecast.kind == hair_ForecastOrOutOfOrder_ok);
   EXPECT(forecast.ok.breaks.size == 1 && forecast.ok.breaks.data[0].at == 72);
@@ -69,10 +64,7 @@ static void test_refusals(void) {
   hair_Lock lock;
   hair_Lock_new(&brown, 100, &lock);
 
-  hair_Appointment calendar[] = {
-    {.day = 30, .service = {.kind = hair_Service_cut, .cut = 10}},
-    {.day = 29, .service = {.kind = hair_Service_look}},
-  };
+  hair_Appointment calendar[] = {cut(30, 10), look(29)};
   hair_AppointmentSlice both = {calendar, 2};
   hair_BreakageListOrOutOfOrder followed = hair_Lock_follow(&lock, both);
   EXPECT(followed.kind == hair_BreakageListOrOutOfOrder_failed && followed.failed.index == 1);
@@ -86,15 +78,15 @@ static void test_refusals(void) {
     {.product = {.action = {.kind = hair_Action_dye + 1}}, .span = {0, 10}},
   };
   for (size_t i = 0; i < sizeof bad / sizeof *bad; i++) {
-    calendar[1] = (hair_Appointment){30, {.kind = hair_Service_treat, .treat = bad[i]}};
+    calendar[1] = visit(30, bad[i].product, bad[i].span.from, bad[i].span.to);
     EXPECT(hair_try_Lock_follow(NULL, &lock, both, &followed) == hair_PANICKED);
   }
 
   hair_Appointment unbookable[] = {
-    {.day = 36526, .service = {.kind = hair_Service_look}},
-    {.day = 30, .service = {.kind = hair_Service_cut, .cut = -1}},
-    {.day = 30, .service = {.kind = hair_Service_set_limit, .set_limit = -1}},
-    {.day = 30, .service = {.kind = hair_Service_set_limit, .set_limit = hair_tip + 1}},
+    look(36526),
+    cut(30, -1),
+    new_limit(30, -1),
+    new_limit(30, hair_tip + 1),
     {.day = 30, .service = {.kind = hair_Service_set_limit + 1}},
   };
   for (size_t i = 0; i < sizeof unbookable / sizeof *unbookable; i++) {
@@ -118,7 +110,7 @@ static void test_refusal_with_a_heap(void) {
 static void test_single_steps(void) {
   hair_Lock lock;
   hair_Lock_new(&brown, 100, &lock);
-  hair_Treatment all = bleach(0, 0, hair_tip).service.treat, roots = bleach(0, 0, 20).service.treat;
+  hair_Treatment all = {bleach(500), {0, hair_tip}}, roots = {bleach(500), {0, 20}};
   EXPECT(!hair_Lock_treat(&lock, &all).is_some);
   EXPECT(hair_Lock_grow_until(&lock, 30).kind == hair_NothingOrPastDay_ok);
   EXPECT(!hair_Lock_treat(&lock, &roots).is_some);
@@ -143,19 +135,16 @@ static void test_single_steps(void) {
 
 // The roots are bleached 6 mm into the toned lengths, which are then toned twice more.
 static void test_overlap_beside_toner(void) {
-  hair_Product lightener = {{.kind = hair_Action_lighten}, .strength = 700, .harshness = 250};
-  hair_Product lilac = {{.kind = hair_Action_dye, .dye = {{170, 150, 210}, 200, 100}}, .strength = 600, .harshness = 10};
-  hair_Product shampoo = {{.kind = hair_Action_wash}, .strength = 600};
   hair_Lock lock;
   hair_Lock_new(&brown, 300, &lock);
-  hair_Lock_treat(&lock, &(hair_Treatment){lightener, {0, hair_tip}});
+  hair_Lock_treat(&lock, &(hair_Treatment){strong, {0, hair_tip}});
   hair_Lock_treat(&lock, &(hair_Treatment){lilac, {0, hair_tip}});
   for (int day = 5; day <= 55; day += 5) {
     hair_Lock_grow_until(&lock, day);
-    hair_Lock_treat(&lock, &(hair_Treatment){shampoo, {0, hair_tip}});
+    hair_Lock_treat(&lock, &(hair_Treatment){gentle_shampoo, {0, hair_tip}});
   }
   hair_Lock_grow_until(&lock, 60);
-  hair_Lock_treat(&lock, &(hair_Treatment){lightener, {0, 30}});
+  hair_Lock_treat(&lock, &(hair_Treatment){strong, {0, 30}});
   for (int coat = 0; coat < 2; coat++) hair_Lock_treat(&lock, &(hair_Treatment){lilac, {30, hair_tip}});
 
   hair_BandList bands = hair_Lock_bands(&lock, 10);
@@ -171,8 +160,6 @@ static void test_overlap_beside_toner(void) {
 
 // A retouch missed 18 to 24 mm, and the brush is 8 mm wide.
 static void test_plan(void) {
-  hair_Product mild = {{.kind = hair_Action_lighten}, .strength = 300, .harshness = 100};
-  hair_Product strong = {{.kind = hair_Action_lighten}, .strength = 700, .harshness = 250};
   hair_Lock lock;
   hair_Lock_new(&brown, 300, &lock);
   hair_Lock_treat(&lock, &(hair_Treatment){strong, {0, hair_tip}});
@@ -214,7 +201,7 @@ static void test_plan(void) {
 static void test_new_limit(void) {
   hair_Lock lock;
   hair_Lock_new(&brown, 100, &lock);
-  hair_Treatment ends = bleach(0, 60, hair_tip).service.treat;
+  hair_Treatment ends = {bleach(500), {60, hair_tip}};
   EXPECT(!hair_Lock_treat(&lock, &ends).is_some && hair_Lock_limit(&lock) == 1000);
   EXPECT(!hair_Lock_set_limit(&lock, 400).is_some && hair_Lock_limit(&lock) == 400);
 
@@ -235,9 +222,9 @@ static void test_booked_limit(void) {
   hair_Lock lock;
   hair_Lock_new(&brown, 100, &lock);
   hair_Appointment calendar[] = {
-    bleach(0, 60, hair_tip),
-    {.day = 30, .service = {.kind = hair_Service_set_limit, .set_limit = 399}},
-    {.day = 60, .service = {.kind = hair_Service_set_limit, .set_limit = hair_tip}},
+    visit(0, bleach(500), 60, hair_tip),
+    new_limit(30, 399),
+    new_limit(60, hair_tip),
   };
   hair_BreakageListOrOutOfOrder breaks = hair_Lock_follow(&lock, (hair_AppointmentSlice){calendar, 3});
   EXPECT(breaks.kind == hair_BreakageListOrOutOfOrder_ok && breaks.ok.size == 1);
@@ -268,10 +255,7 @@ static bool is_planned(hair_Request request) {
 }
 
 static void test_request_ranges(void) {
-  hair_Product products[] = {
-    {{.kind = hair_Action_lighten}, .strength = 1000, .harshness = hair_tip},
-    {{.kind = hair_Action_lighten}, .strength = 1001},
-  };
+  hair_Product products[] = {lightener(1000, hair_tip), lightener(1001, 0)};
   hair_Formula shelf[] = {{{products, 1}}, {{products, 2}}};
   EXPECT(is_planned((hair_Request){.narrowest = 1}));
   EXPECT(is_planned((hair_Request){
