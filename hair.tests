@@ -1,6 +1,6 @@
 import ./product { Dye }
-import ./salon { brown, cut, look, on, visit }
-import ./samples { bleach, direct_red, permanent_black, shampoo, tint }
+import ./salon { brown, cut, honey, lock_after, look, on, visit }
+import ./samples { bleach, direct_red, permanent_black, shampoo, strong, tint }
 
 fn Lock.treated_days(self, at: Int) -> List<Day> { @history(at).map(entry => entry.day) }
 
@@ -58,6 +58,18 @@ test "hair that grows back after a shave remembers nothing" {
   lock.cut(0)
   lock.grow_until(500)
   for at in 0..200 { expect lock.history(at).is_empty() }
+}
+
+test "hair that's still under the scalp escapes a treatment" {
+  var lock = lock_after([look(2)])
+  expect lock.length() == 300
+  expect lock.treat(on(strong)) is none
+  lock.grow_until(3)
+  expect lock.colors() == [Color { red: 76, green: 47, blue: 28 }] + List.filled(300, honey)
+  expect lock.history(0).is_empty()
+  for at in 1..301 {
+    expect lock.history(at) == [Entry { day: 2, product: strong }]
+  }
 }
 
 test "a treatment of no hair leaves no trace, even once the lock is that long" {
@@ -136,6 +148,20 @@ test "a calendar carries on after a break, and reports each one" {
   ]
 }
 
+test "worn ends that are cut first don't break, and those that are cut last do" {
+  is_cut_first = each(true, false)
+  var lock = lock_after([visit(0, strong, 200)], damage_limit: 400)
+  if is_cut_first {
+    expect lock.follow([cut(0, 200), visit(0, strong)]).is_empty()
+  } else {
+    expect lock.follow([visit(0, strong), cut(0, 200)])
+      == [Breakage { day: 0, at: 200, lost: 100, damage: 500 }]
+  }
+
+  expect lock.colors() == List.filled(200, honey)
+  for at in 0..200 { expect lock.segment(at)?.damage == 250 }
+}
+
 test "a calendar that's out of order is refused whole" {
   var lock = Lock.new(brown, 100)
   lock.grow_until(10)
@@ -154,10 +180,10 @@ fn Lock.band_spans(self) -> List<(Size, Size)> {
 }
 
 test "a retouch that overlaps leaves a band, and one that just meets the old color doesn't" {
-  overlap = each(0, 8)
+  excess = each(0, 8)
   var lock = Lock.new(brown, 100)
-  expect lock.follow([visit(0, bleach(500)), visit(30, bleach(500), 0, 12 + overlap)]).is_empty()
-  expect lock.band_spans() == if overlap == 0 { [] } else { [(12, 20)] }
+  expect lock.follow([visit(0, bleach(500)), visit(30, bleach(500), 0, 12 + excess)]).is_empty()
+  expect lock.band_spans() == if excess == 0 { [] } else { [(12, 20)] }
 }
 
 test "a narrow overlap that matches the old color doesn't make a band of the whole length" {

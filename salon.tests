@@ -1,10 +1,15 @@
 // The lock and the appointments that the tests share. samples.tests has the products.
 
+import ./bands { Contrast }
 import ./hair { Appointment, Day, Lock, Nature, Treatment, tip }
-import ./product { Product }
+import ./product { Color, Product }
+import ./samples { strong }
 import ./span { Span }
 
 pub const brown = Nature { eumelanin: 500, pheomelanin: 400, growth: 400, damage_limit: 1000 }
+
+// The color that brown hair is after one coat of `strong`.
+pub const honey = Color { red: 170, green: 127, blue: 82 }
 
 // A product goes all over unless it's given a span, here and in the next two.
 pub fn on(product: Product, from: Size = 0, to: Size = tip) -> Treatment {
@@ -28,6 +33,9 @@ pub fn new_limit(day: Day, limit: Size) -> Appointment {
   Appointment { day, service: :set_limit(limit) }
 }
 
+// A retouch that goes 6 mm past the regrowth, and so lightens 24 to 30 twice.
+pub const overlap: List<Appointment> = [visit(0, strong), visit(60, strong, 0, 30)]
+
 // Follows the calendar on a new brown lock of 300 mm. It mustn't break, and its forecast has to
 // have the same bands.
 pub fn lock_after(calendar: [Appointment], damage_limit: Size = brown.damage_limit) -> Lock {
@@ -39,6 +47,6 @@ pub fn lock_after(calendar: [Appointment], damage_limit: Size = brown.damage_lim
 }
 
 // Returns each band's ends and contrast.
-pub fn marks(lock: Lock) -> List<(Size, Size, Int)> {
-  lock.bands(10).map(band => (band.span.from, band.span.to, Int(band.contrast)))
+pub fn marks(lock: Lock, tolerance: Contrast = 10) -> List<(Size, Size, Int)> {
+  lock.bands(tolerance).map(band => (band.span.from, band.span.to, Int(band.contrast)))
 }

@@ -1,14 +1,13 @@
 // Color corrections that a colorist might ask for, and the plan that each should get.
 
 import ../bands { contrast_of }
-import ../hair { Day, Lock, PastDay, Plan, Request, tip }
+import ../hair { Day, Lock, Nature, PastDay, Plan, Request, tip }
 import ../product { Color, Formula, Product }
-import ../salon { cut, lock_after, look, visit }
-import ../samples { copper, gloss, lightener, medium, mild, strong }
+import ../salon { brown, cut, honey, lock_after, look, on, overlap, visit }
+import ../samples { copper, gloss, lightener, medium, mild, shampoo, strong }
 import ../shortfalls { Reason }
 import ../zones { Choice }
 
-const honey = Color { red: 170, green: 127, blue: 82 }
 const amber = Color { red: 180, green: 130, blue: 83 }
 const usual_shelf: List<List<Product>> = [[mild], [medium], [strong], [strong, medium], [gloss]]
 
@@ -49,6 +48,22 @@ test "a plan for a later day treats the new roots too, and leaves the lock alone
   expect zones_of(plan)
     == [(0, 12, :formula(2)), (12, 30, :alone), (30, 36, :formula(2)), (36, 336, :alone)]
   expect lock.day() == 60 and lock == missed_strip()
+}
+
+test "slow roots are planned for as they appear, once they're wide enough to paint" {
+  var lock = Lock.new(Nature { ..brown, growth: 333 }, 300)
+  lock.grow_until(5)
+  expect lock.treat(on(strong)) is none
+
+  unseen = lock.plan_for(day: 6, shelf: [[strong]])
+  expect zones_of(unseen) == [(0, 301, :alone)] and unseen.shortfalls.is_empty()
+
+  narrow = lock.plan_for(day: 7, shelf: [[strong]])
+  expect zones_of(narrow) == [(0, 302, :alone)]
+  expect shortfalls_of(narrow) == [(0, 1, :too_narrow, 94)]
+
+  wide = lock.plan_for(day: 100, shelf: [[strong]])
+  expect zones_of(wide) == [(0, 32, :formula(0)), (32, 333, :alone)] and wide.shortfalls.is_empty()
 }
 
 test "a plan for a past day is refused" {
@@ -102,12 +117,26 @@ test "a plan goes by a new limit, and counts its reserve down from it" {
 }
 
 test "a gloss is safe on hair that's already inside the reserve" {
-  lock = lock_after([visit(0, strong), visit(60, strong, 0, 30)])
+  lock = lock_after(overlap)
   expect lock.segment(each(24, 29))?.damage == 500
 
   plan = lock.plan_for(reserve: each(600, 1001, Int.max_value()))
   expect zones_of(plan) == [(0, 24, :alone), (24, 30, :formula(4)), (30, 324, :alone)]
   expect plan.shortfalls.is_empty()
+}
+
+test "enough washes can be a correction" {
+  var lock = lock_after([visit(0, strong), visit(0, gloss, 100, 200)])
+  plan = lock.plan_for(day: 0, shelf: [10, 40].map(washes => List.filled(washes, shampoo(1000))))
+  expect zones_of(plan) == [(0, 100, :alone), (100, 200, :formula(1)), (200, 300, :alone)]
+  expect plan.calendar == List.filled(40, visit(0, shampoo(1000), 100, 200))
+  expect plan.shortfalls.is_empty()
+
+  expect lock.follow(plan.calendar).is_empty()
+  expect lock.colors()[100..200] == List.filled(100, Color { red: 164, green: 121, blue: 77 })
+  for at in 100..200 {
+    expect lock.segment(at)?.damage == 290 and lock.segment(at)?.applications == 2
+  }
 }
 
 test "of the formulas that match, the first of the gentlest is chosen" {
@@ -171,7 +200,7 @@ test "one worn millimeter keeps a formula off the sound hair around it" {
 // README.md warns of the rest.
 
 test "a plan can take the mark off an overlap that still shows" {
-  lock = lock_after([visit(0, strong), visit(60, strong, 0, 30)])
+  lock = lock_after(overlap)
   plan = lock.plan_for(target: lock.colors()[24], shelf: [[lightener(50, 10)]])
   expect zones_of(plan) == [(0, 24, :formula(0)), (24, 30, :alone), (30, 324, :formula(0))]
 

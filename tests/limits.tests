@@ -2,7 +2,7 @@
 
 import ../hair { Breakage, Entry, OutOfOrder }
 import ../product { Color }
-import ../salon { lock_after, look, new_limit, on, visit }
+import ../salon { honey, lock_after, look, marks, new_limit, on, overlap, visit }
 import ../samples { copper, gloss, strong }
 
 test "a new limit changes just the number" {
@@ -68,6 +68,17 @@ test "hair that's already over a new limit breaks at once, nearest the root" {
   expect lock.set_limit(249) == Breakage { day: 60, at: 124, lost: 200, damage: 250 }
   expect lock.limit() == 249 and lock.length() == 124
   expect lock.set_limit(1000) is none and lock.length() == 124
+}
+
+test "a break takes its band with it, and the hair that follows starts afresh" {
+  var lock = lock_after(overlap)
+  expect lock.set_limit(499) == Breakage { day: 60, at: 24, lost: 300, damage: 500 }
+  expect marks(lock) == []
+
+  lock.grow_until(120)
+  expect lock.treat(on(strong, 0, 24)) is none
+  expect lock.colors() == List.filled(48, honey) and marks(lock) == []
+  expect lock.treat(on(strong, 40, 41)) == Breakage { day: 120, at: 40, lost: 8, damage: 500 }
 }
 
 test "a new limit can take all of the hair, and can be given to a lock with none" {

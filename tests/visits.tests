@@ -2,7 +2,7 @@
 
 import ../hair { Appointment, Lock }
 import ../product { Color, Product }
-import ../salon { lock_after, look, marks, sitting }
+import ../salon { lock_after, look, marks, on, overlap, sitting }
 import ../samples { copper, gentle_shampoo, gloss, lightener, lilac, strong }
 
 // One shampoo on each of days 5, 10 and so on to 55.
@@ -72,6 +72,22 @@ test "a product counts even at no strength" {
   expect marks(lock) == [(100, 110, line_at(lock, 100))]
 }
 
+test "a band shows only while its contrast is more than the tolerance" {
+  lock = lock_after(overlap)
+  expect marks(lock, each(0, 60)) == [(24, 30, 61)]
+  expect marks(lock, each(61, 255)) == []
+}
+
+test "what a cut leaves of a band grows out, and stays a band" {
+  var lock = lock_after(overlap)
+  lock.cut(27)
+  expect marks(lock) == [(24, 27, 61)]
+  lock.grow_until(120)
+  expect marks(lock) == [(48, 51, 61)]
+  expect lock.treat(on(strong, 0, 30)) is none
+  expect marks(lock) == [(24, 30, 61), (48, 51, 61)]
+}
+
 type Weeks = Int where 1 <= it <= 12
 
 test "exact retouches never leave a band" (products: List<Product>, waits: List<Weeks>) {
@@ -110,7 +126,6 @@ test "a strip that a retouch missed isn't marked, though its neighbors may be" {
 }
 
 test "products are counted and not weighed, so a weak one can hide an overlap or move its mark" {
-  overlap = sitting(0, [strong]) + sitting(60, [strong], 0, 30)
   expect marks(lock_after(overlap)) == [(24, 30, 61)]
 
   weak = lightener(50, 10)

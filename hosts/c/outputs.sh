@@ -1,6 +1,7 @@
 #!/bin/sh
 # Tests that the studio exits 0 only if it wrote all of its report and its swatches, and that otherwise
-# it names what it lost and exits 1. test/hosts.sh builds it, draws dist/swatches.svg and runs this.
+# it names what it lost and exits 1. Its usage is tested last. test/hosts.sh builds it, draws
+# dist/swatches.svg and runs this.
 set -eu
 
 # A write fails where these would have ended the process.
@@ -52,6 +53,19 @@ for buffer in 4096 L 0; do
   done
   expect_lost '' "ulimit -f $needed; studio $svg > /dev/null"
   cmp dist/swatches.svg $svg
+done
+
+# With no argument or with two, it prints just its usage, exits 2 and leaves its folder empty.
+rm -rf dist/empty
+mkdir dist/empty
+for arguments in '' 'a.svg b.svg'; do
+  status=0
+  (cd dist/empty && ../studio $arguments) > dist/written.txt 2> dist/usage.txt || status=$?
+  echo 'usage: studio SWATCHES.svg' | diff - dist/usage.txt
+  if [ $status != 2 ] || [ -s dist/written.txt ] || [ -n "$(ls -A dist/empty)" ]; then
+    echo "$0: 'studio $arguments' gave exit $status, or wrote something" >&2
+    wrong=1
+  fi
 done
 
 exit $wrong
