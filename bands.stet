@@ -21,9 +21,7 @@ pub data Band {
 
 // Returns the bands, root first. A line is visible if its contrast is more than `tolerance`.
 pub fn find_bands(samples: [Sample], tolerance: Contrast) -> List<Band> {
-  claim marks_overlaps(result, samples, tolerance)
-  claim marks_their_causes(result, samples, tolerance)
-  claim is_root_first(result)
+  claim are_bands(result, samples, tolerance)
   claim every band in result { is_all_overlapped(band.span, samples) }
   claim every band in result { is_all_alike(band.span, samples) }
 
@@ -36,15 +34,12 @@ pub fn find_bands(samples: [Sample], tolerance: Contrast) -> List<Band> {
 
   var bands = List<Band>(), from = 0
   for at in 0..samples.size {
-    // The stretch that began at `from` is still open. Every earlier line is dealt with, and the one
-    // at `from` either is too, or will be when this stretch is marked.
+    // The stretch that began at `from` is still open, and every earlier one is dealt with.
     invariant at < samples.size or from == at
     invariant every line in from + 1..at + 1 { not is_edge(line, samples, tolerance) }
     invariant from == 0 or from == samples.size or is_edge(from, samples, tolerance)
-    invariant every line in 1..from { is_marked(line, bands, samples, tolerance) }
-    invariant is_marked(from, bands, samples, tolerance)
-      or overlap_contrast(samples[from], samples[from - 1]) > tolerance
     invariant every line in 1..from { is_begun(line, bands, samples, tolerance) }
+    invariant every line in 1..from + 1 { is_ended(line, bands, samples, tolerance) }
 
     is_last = at + 1 == samples.size
     if not is_last and is_same_stretch(samples[at], samples[at + 1], tolerance) { continue }
@@ -85,49 +80,48 @@ pub fn contrast_of(a: Color, b: Color) -> Contrast {
 
 fn gap(a: u8, b: u8) -> Contrast { (Int(a) - Int(b)).abs() }
 
-// No line that an overlap left goes unmarked, and no band is marked without such a line.
-pub spec fn marks_overlaps(bands: [Band], samples: [Sample], tolerance: Int) -> Bool {
-  (every line in 1..samples.size { is_marked(line, bands, samples, tolerance) })
-    and every band in bands { is_real(band, samples, tolerance) }
-}
-
-// Each line has a band on the side that caused it, and a band is only ever on such a side.
-pub spec fn marks_their_causes(bands: [Band], samples: [Sample], tolerance: Int) -> Bool {
+// The rule for bands. A line has a band on the side that caused it, if that side qualifies. Each
+// band is one whole stretch, and has such a line at one end or both.
+pub spec fn are_bands(bands: [Band], samples: [Sample], tolerance: Int) -> Bool {
   (every line in 1..samples.size { is_begun(line, bands, samples, tolerance) })
     and (every line in 1..samples.size { is_ended(line, bands, samples, tolerance) })
-    and every band in bands { has_its_contrast(band, samples, tolerance) }
+    and (every band in bands { is_stretch(band.span, samples, tolerance) })
+    and (every band in bands { has_its_contrast(band, samples, tolerance) })
+    and is_root_first(bands)
 }
 
-// Each band ends before the next begins, so no hair is marked twice.
-pub spec fn is_root_first(bands: [Band]) -> Bool {
-  every later in 0..bands.size {
-    every earlier in 0..later { bands[earlier].span.to <= bands[later].span.from }
-  }
-}
-
-// Whether every segment in the span has more than one layer.
-spec fn is_all_overlapped(span: Span, samples: [Sample]) -> Bool {
-  every at in span.from..span.to { (samples.get(at)?.layers else 0) >= 2 }
-}
-
-// Whether every segment in the span has the lightenings and the layers of its first.
-spec fn is_all_alike(span: Span, samples: [Sample]) -> Bool {
-  every at in span.from..span.to { is_level(span.from, at, samples) }
-}
-
+// A line that's caused by the hair beyond it begins a band.
 spec fn is_begun(line: Int, bands: [Band], samples: [Sample], tolerance: Int) -> Bool {
   not is_caused_by(line, line, samples, tolerance) or any band in bands { band.span.from == line }
 }
 
+// A line that's caused by the hair before it ends a band.
 spec fn is_ended(line: Int, bands: [Band], samples: [Sample], tolerance: Int) -> Bool {
   not is_caused_by(line, line - 1, samples, tolerance) or any band in bands { band.span.to == line }
 }
 
+// Whether the span runs from one edge to the next. The ends of the lock serve as edges too.
+spec fn is_stretch(span: Span, samples: [Sample], tolerance: Int) -> Bool {
+  Span { from, to } = span
+  from < to <= samples.size
+    and (from == 0 or is_edge(from, samples, tolerance))
+    and (to == samples.size or is_edge(to, samples, tolerance))
+    and every inside in from + 1..to { not is_edge(inside, samples, tolerance) }
+}
+
+// Whether the band caused a line at either end, and has the contrast of the sharper such line.
 spec fn has_its_contrast(band: Band, samples: [Sample], tolerance: Int) -> Bool {
   Span { from, to } = band.span
   at_root = if is_caused_by(from, from, samples, tolerance) { sharpness(from, samples) } else { 0 }
   at_tip = if is_caused_by(to, to - 1, samples, tolerance) { sharpness(to, samples) } else { 0 }
   band.contrast == max(at_root, at_tip) and band.contrast > tolerance
+}
+
+// Each band ends before the next begins, so no hair is marked twice.
+spec fn is_root_first(bands: [Band]) -> Bool {
+  every later in 0..bands.size {
+    every earlier in 0..later { bands[earlier].span.to <= bands[later].span.from }
+  }
 }
 
 // Whether a line shows here, and the segment at `side`, of the two that meet at it, is its cause
@@ -142,28 +136,6 @@ spec fn is_caused_by(line: Int, side: Int, samples: [Sample], tolerance: Int) ->
   is_cause and own.layers >= 2 and other.layers >= 1
 }
 
-spec fn sharpness(line: Int, samples: [Sample]) -> Int {
-  if not 0 < line < samples.size { return 0 }
-
-  (a, b) = (samples[line - 1].color, samples[line].color)
-  (red, green, blue) = (Int(a.red) - b.red, Int(a.green) - b.green, Int(a.blue) - b.blue)
-  max(red.abs(), max(green.abs(), blue.abs()))
-}
-
-spec fn is_marked(line: Int, bands: [Band], samples: [Sample], tolerance: Int) -> Bool {
-  not is_overlap_line(line, samples, tolerance)
-    or any band in bands { band.span.from == line or band.span.to == line }
-}
-
-spec fn is_real(band: Band, samples: [Sample], tolerance: Int) -> Bool {
-  Span { from, to } = band.span
-  from < to <= samples.size
-    and (from == 0 or is_edge(from, samples, tolerance))
-    and (to == samples.size or is_edge(to, samples, tolerance))
-    and (is_overlap_line(from, samples, tolerance) or is_overlap_line(to, samples, tolerance))
-    and every inside in from + 1..to { not is_edge(inside, samples, tolerance) }
-}
-
 // Whether a band may begin or end here, and can't run on, because a line shows or a number changes.
 spec fn is_edge(line: Int, samples: [Sample], tolerance: Int) -> Bool {
   0 < line < samples.size
@@ -176,16 +148,29 @@ spec fn is_level(a: Int, b: Int, samples: [Sample]) -> Bool {
     and samples.get(a)?.layers == samples.get(b)?.layers
 }
 
-spec fn is_overlap_line(line: Int, samples: [Sample], tolerance: Int) -> Bool {
-  is_caused_by(line, line - 1, samples, tolerance) or is_caused_by(line, line, samples, tolerance)
-}
-
 // Whether the color visibly changes just before the segment at `line`.
 spec fn is_line(line: Int, samples: [Sample], tolerance: Int) -> Bool {
-  if not 0 < line < samples.size { return false }
+  0 < line < samples.size and sharpness(line, samples) > tolerance
+}
 
-  (a, b) = (samples[line - 1].color, samples[line].color)
-  not (-tolerance <= a.red - b.red <= tolerance
-    and -tolerance <= a.green - b.green <= tolerance
-    and -tolerance <= a.blue - b.blue <= tolerance)
+// The contrast between the segment at `line` and the one before it.
+spec fn sharpness(line: Int, samples: [Sample]) -> Int {
+  if 0 < line < samples.size { distance(samples[line - 1].color, samples[line].color) } else { 0 }
+}
+
+// What every claim means by the contrast between two colors. It's kept apart from `contrast_of`,
+// so that a slip in the code can't change the claims too.
+pub spec fn distance(a: Color, b: Color) -> Int {
+  (red, green, blue) = (Int(a.red) - b.red, Int(a.green) - b.green, Int(a.blue) - b.blue)
+  max(red.abs(), max(green.abs(), blue.abs()))
+}
+
+// Whether every segment in the span has more than one layer.
+spec fn is_all_overlapped(span: Span, samples: [Sample]) -> Bool {
+  every at in span.from..span.to { (samples.get(at)?.layers else 0) >= 2 }
+}
+
+// Whether every segment in the span has the lightenings and the layers of its first.
+spec fn is_all_alike(span: Span, samples: [Sample]) -> Bool {
+  every at in span.from..span.to { is_level(span.from, at, samples) }
 }

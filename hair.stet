@@ -5,14 +5,11 @@ part calendar, plan, proofs/plan
 
 must only panic explicitly
 
-import ./bands {
-  Band, Contrast, Sample, find_bands, is_root_first, marks_overlaps, marks_their_causes,
-}
+import ./bands { Band, Contrast, Sample, are_bands, distance, find_bands }
 import ./memory { is_alike, is_result_of, is_tally_of, layers_in, lightenings_in }
 import ./product { Color, Formula, Permille, Product }
 import ./prospect {
-  Row, distance, harshness_at, harshness_of, is_safe_harshness, leaves_contrast, products_in,
-  rows_for,
+  Row, harshness_at, harshness_of, is_safe_harshness, leaves_contrast, products_in, rows_for,
 }
 import ./segment { Segment, has_received, untreated }
 import ./shade { color_of }
@@ -145,18 +142,9 @@ export fn Lock.bands(self, tolerance: Contrast) -> List<Band> {
     layers: layers_in(@history(at)),
   })
 
-  claim marks_overlaps(result, shown, tolerance)
-  claim marks_their_causes(result, shown, tolerance)
-  claim is_root_first(result)
+  claim are_bands(result, shown, tolerance)
 
-  // Nobody is warned about hair on which no applications overlapped.
-  claim every band in result {
-    every at in band.span.from..band.span.to {
-      @history(at).count(entry => entry.product.action is not :wash) >= 2
-    }
-  }
-
-  // Nor about hair whose only second application was a toner.
+  // Nobody is warned about hair that has had no second application, or only a toner for one.
   claim every band in result {
     every at in band.span.from..band.span.to { layers_in(@history(at)) >= 2 }
   }

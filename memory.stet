@@ -94,6 +94,7 @@ pub spec fn lightenings_in(past: [Entry]) -> Int {
 
 // Counts the dyes and lighteners in a history, leaving out toners.
 pub spec fn layers_in(past: [Entry]) -> Int {
+  // So hair with two layers has had at least two applications.
   claim 0 <= result <= past.count(entry => entry.product.action is not :wash)
 
   last = past.last() else return 0

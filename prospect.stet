@@ -2,7 +2,7 @@
 
 must only panic explicitly
 
-import ./bands { Contrast, contrast_of }
+import ./bands { Contrast, contrast_of, distance }
 import ./memory { is_colored_by, same_past_same_color }
 import ./product { Color, Formula, Permille, Product }
 import ./segment { Segment }
@@ -129,11 +129,6 @@ pub spec fn products_in(shelf: [Formula], column: Int) -> [Product] {
 }
 
 pub spec fn harshness_of(products: [Product]) -> Int { products.sum(product => product.harshness) }
-
-pub spec fn distance(a: Color, b: Color) -> Int {
-  (red, green, blue) = (Int(a.red) - b.red, Int(a.green) - b.green, Int(a.blue) - b.blue)
-  max(red.abs(), max(green.abs(), blue.abs()))
-}
 
 pub spec fn is_row_for(
   row: [Prospect],

@@ -1,8 +1,7 @@
 // Rules that take several calls to state.
 
-import ./bands { Contrast }
+import ./bands { Contrast, distance }
 import ./hair { Appointment, Lock, Request, limit_of, tip }
-import ./prospect { distance }
 import ./segment { Segment }
 import ./shade { color_of }
 
