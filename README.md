@@ -30,11 +30,11 @@ int main(void) {
   hair_Lock_new(&brown, 300, &lock);
 
   // A month grows 12 mm of roots, so a retouch of 20 mm overlaps.
-  hair_Appointment plan[] = {
+  hair_Appointment calendar[] = {
     {.day = 0, .service = {.kind = hair_Service_treat, .treat = {bleach, {0, hair_tip}}}},
     {.day = 30, .service = {.kind = hair_Service_treat, .treat = {bleach, {0, 20}}}},
   };
-  hair_ForecastOrOutOfOrder forecast = hair_Lock_forecast(&lock, (hair_AppointmentSlice){plan, 2}, 10);
+  hair_ForecastOrOutOfOrder forecast = hair_Lock_forecast(&lock, (hair_AppointmentSlice){calendar, 2}, 10);
   if (forecast.kind == hair_ForecastOrOutOfOrder_ok) {
     for (size_t i = 0; i < forecast.ok.bands.size; i++) {
       hair_Span span = forecast.ok.bands.data[i].span;

@@ -6,7 +6,7 @@ part calendar, plan, proofs/plan
 must only panic explicitly
 
 import ./bands { Band, Contrast, Sample, are_bands, distance, find_bands }
-import ./memory { is_alike, is_result_of, is_tally_of, layers_in, lightenings_in }
+import ./history { is_alike, is_result_of, is_tally_of, layers_in, lightenings_in }
 import ./product { Color, Formula, Permille, Product }
 import ./prospect {
   Row, harshness_at, harshness_of, is_safe_harshness, leaves_contrast, products_in, rows_for,

@@ -3,7 +3,7 @@
 must only panic explicitly
 
 import ./bands { Contrast, contrast_of, distance }
-import ./memory { is_colored_by, same_past_same_color }
+import ./history { is_colored_by, same_past_same_color }
 import ./product { Color, Formula, Permille, Product }
 import ./segment { Segment }
 import ./shade { color_of }

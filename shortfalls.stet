@@ -87,12 +87,13 @@ pub spec fn are_shortfalls(
     }
   })
     and (every short in shortfalls {
-      short.span.to <= end and is_real(short, rows, zones, tolerance)
+      short.span.to <= end and is_shortfall(short, rows, zones, tolerance)
     })
     and every later in 1..shortfalls.size { is_apart(shortfalls[later - 1], shortfalls[later]) }
 }
 
-spec fn is_real(short: Shortfall, rows: [Row], zones: [Zone], tolerance: Int) -> Bool {
+// Whether all of its hair misses for its reason, and its contrast is the greatest there.
+spec fn is_shortfall(short: Shortfall, rows: [Row], zones: [Zone], tolerance: Int) -> Bool {
   Span { from, to } = short.span
   to <= rows.size
     and (every at in from..to {

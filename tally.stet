@@ -3,7 +3,7 @@
 must only panic explicitly
 
 import ./hair { Day, Entry }
-import ./memory { is_tally_of }
+import ./history { is_tally_of }
 
 pub data Tally {
   // The lighteners that it has had.

@@ -42,8 +42,8 @@ check_example 'Planning a correction' 'formula 1 from 18 to 26 mm' '24 to 26 mm 
 
 # A call that runs out of memory leaks what it held, so this one can't look for leaks.
 example 'When a call stops' > dist/remake.h
-compile hosts/c/memory.c -iquote dist -fsanitize=address,undefined -fno-sanitize-recover=all
-ASAN_OPTIONS=detect_leaks=0 dist/memory
+compile hosts/c/out_of_memory.c -iquote dist -fsanitize=address,undefined -fno-sanitize-recover=all
+ASAN_OPTIONS=detect_leaks=0 dist/out_of_memory
 
 compile hosts/c/large.c
 dist/large

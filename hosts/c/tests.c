@@ -42,11 +42,11 @@ static void test_forecast(void) {
   hair_Lock lock;
   hair_Lock_new(&brown, 100, &lock);
 
-  hair_Appointment plan[] = {
+  hair_Appointment calendar[] = {
     visit(0, bleach(500), 0, hair_tip), visit(0, bleach(500), 60, 70),
     visit(30, bleach(500), 0, 20), visit(30, bleach(500), 50, 80),
   };
-  hair_ForecastOrOutOfOrder forecast = hair_Lock_forecast(&lock, (hair_AppointmentSlice){plan, 4}, 10);
+  hair_ForecastOrOutOfOrder forecast = hair_Lock_forecast(&lock, (hair_AppointmentSlice){calendar, 4}, 10);
   EXPECT(forecast.kind == hair_ForecastOrOutOfOrder_ok);
   EXPECT(forecast.ok.breaks.size == 1 && forecast.ok.breaks.data[0].at == 72);
   EXPECT(forecast.ok.colors.size == 72);
