@@ -6,6 +6,7 @@ part calendar, plan, proofs/plan
 must only panic explicitly
 
 import ./bands { Band, Contrast, Sample, are_bands, distance, find_bands }
+import ./bounds { max_count, max_damage, max_position }
 import ./history { is_alike, is_result_of, is_tally_of, layers_in, lightenings_in }
 import ./product { Color, Formula, Permille, Product }
 import ./prospect {
@@ -45,7 +46,7 @@ pub data Nature {
 }
 
 // A span that ends here reaches the tip of any lock.
-export const tip = 1 << 56
+export const tip = max_position
 
 pub data Treatment { product: Product, span: Span }
 
@@ -320,10 +321,10 @@ fn Lock.find_breakage(self, treatment: Treatment) -> Breakage? {
 
 fn apply(edit segments: [Segment], treatment: Treatment) {
   proved require every at, hair in segments {
-    not touches(treatment, at) or hair.damage + treatment.product.harshness <= 1 << 56
+    not touches(treatment, at) or hair.damage + treatment.product.harshness <= max_damage
   }
 
-  proved require every hair in segments { hair.applications < 1 << 56 }
+  proved require every hair in segments { hair.applications < max_count }
 
   claim every at, hair in segments {
     if touches(treatment, at) {
@@ -342,7 +343,7 @@ fn apply(edit segments: [Segment], treatment: Treatment) {
 
 fn count_in(edit tallies: Deque<Tally>, entry: Entry, span: Span) {
   proved require every at in 0..tallies.size {
-    tallies[at].lightenings < 1 << 56 and tallies[at].layers < 1 << 56
+    tallies[at].lightenings < max_count and tallies[at].layers < max_count
   }
 
   claim tallies.size == old tallies.size

@@ -110,10 +110,10 @@ test "of two weak places the one nearer the root breaks, even if the other is wo
 }
 
 test "a lock can break at the root, and the largest harshness doesn't overflow" {
-  var lock = Lock.new(Nature { ..brown, damage_limit: 1 << 56 }, 100)
-  acid = on(Product { ..bleach(1000), harshness: 1 << 56 })
+  var lock = Lock.new(Nature { ..brown, damage_limit: max_damage }, 100)
+  acid = on(Product { ..bleach(1000), harshness: max_damage })
   expect lock.treat(acid) is none
-  expect lock.treat(acid) == Breakage { day: 0, at: 0, lost: 100, damage: 1 << 57 }
+  expect lock.treat(acid) == Breakage { day: 0, at: 0, lost: 100, damage: 2 * max_damage }
   expect lock.length() == 0
 }
 

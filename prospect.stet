@@ -3,6 +3,7 @@
 must only panic explicitly
 
 import ./bands { Contrast, contrast_of, distance }
+import ./bounds { max_damage }
 import ./history { is_colored_by, same_past_same_color }
 import ./product { Color, Formula, Permille, Product }
 import ./segment { Segment }
@@ -25,7 +26,7 @@ pub fn Prospect.miss(self, tolerance: Contrast) -> Contrast { max(@contrast - to
 // Returns a row for each segment. No choice is safe that adds damage and leaves more than
 // `ceiling`.
 pub fn rows_for(segments: [Segment], shelf: [Formula], target: Color, ceiling: Int) -> List<Row> {
-  proved require ceiling <= 1 << 56
+  proved require ceiling <= max_damage
 
   claim result.size == segments.size and is_grid(result, shelf.size + 1)
   claim every at, hair in segments { is_row_for(result[at], hair, shelf, target, ceiling) }
@@ -40,7 +41,7 @@ pub fn rows_for(segments: [Segment], shelf: [Formula], target: Color, ceiling: I
 }
 
 fn row_for(hair: Segment, shelf: [Formula], target: Color, ceiling: Int) -> Row {
-  proved require ceiling <= 1 << 56
+  proved require ceiling <= max_damage
 
   claim is_row_for(result, hair, shelf, target, ceiling)
 
@@ -53,7 +54,7 @@ fn row_for(hair: Segment, shelf: [Formula], target: Color, ceiling: Int) -> Row 
 }
 
 fn prospect_for(hair: Segment, products: [Product], target: Color, ceiling: Int) -> Prospect {
-  proved require ceiling <= 1 << 56
+  proved require ceiling <= max_damage
 
   claim is_prospect_for(result, hair, products, target, ceiling)
 
@@ -97,7 +98,7 @@ fn tried(hair: Segment, products: [Product]) -> Segment {
 
 // Returns the products' total harshness, or none if that isn't safe on hair with this damage.
 fn safe_harshness(damage: Size, products: [Product], ceiling: Int) -> Size? {
-  proved require ceiling <= 1 << 56
+  proved require ceiling <= max_damage
 
   claim is_safe_harshness(result, damage, products, ceiling)
 

@@ -2,6 +2,7 @@
 
 must only panic explicitly
 
+import ./bounds { max_count, max_damage }
 import ./product { Dye, Permille, Product }
 
 pub const full_load = 1_000_000
@@ -36,8 +37,8 @@ pub fn untreated(eumelanin: Permille, pheomelanin: Permille) -> Segment {
 
 // With more than one caller it would be left as a call, which makes a treatment a third slower.
 pub inline fn Segment.receive(edit self, product: Product) {
-  proved require @damage + product.harshness <= 1 << 56
-  proved require @applications < 1 << 56
+  proved require @damage + product.harshness <= max_damage
+  proved require @applications < max_count
 
   claim never panics
   claim has_received(self, old self, product)

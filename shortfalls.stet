@@ -3,6 +3,7 @@
 must only panic explicitly
 
 import ./bands { Contrast }
+import ./bounds { max_position }
 import ./prospect { Prospect, Row, contrast_at, harshness_at }
 import ./span { Span }
 import ./zones { Zone, column_at, column_of, covers, is_paintable, zone_has_its_column }
@@ -51,7 +52,7 @@ pub fn find_shortfalls(rows: [Row], zones: [Zone], tolerance: Contrast) -> List<
 }
 
 fn add_miss(edit shortfalls: List<Shortfall>, at: Size, reason: Reason, contrast: Contrast) {
-  proved require at < 1 << 56
+  proved require at < max_position
 
   if edit shortfalls.last() is some(last) and last.span.to == at and last.reason == reason {
     last.span = Span { from: last.span.from, to: at + 1 }

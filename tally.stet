@@ -2,6 +2,7 @@
 
 must only panic explicitly
 
+import ./bounds { max_count }
 import ./hair { Day, Entry }
 import ./history { is_tally_of }
 
@@ -15,7 +16,7 @@ pub data Tally {
 }
 
 pub fn Tally.add(edit self, entry: Entry) {
-  proved require @lightenings < 1 << 56, @layers < 1 << 56
+  proved require @lightenings < max_count, @layers < max_count
 
   claim has_counted(self, old self, entry)
 

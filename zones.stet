@@ -10,6 +10,7 @@ part proofs/zones
 must only panic explicitly
 
 import ./bands { Contrast }
+import ./bounds { max_damage }
 import ./prospect { Prospect, Row, contrast_at, harshness_at, is_grid }
 import ./span { Span }
 
@@ -27,6 +28,10 @@ pub data Zone { span: Span, choice: Choice }
 data Cost { miss: Int = 0, harshness: i128 = 0, zones: Int = 0 }
 
 Cost is Ordered
+
+// The most millimeters that a cost can be for when it's added or taken away. It leaves room for a
+// sum over several of the longest lists, and two such costs still add up without overflow.
+const max_costed_length = 4 * Size.max_items()
 
 // A way to cover the hair from some millimeter to the tip. Its first zone has the choice in this
 // column of the rows, and ends at `to`, where the best route from there takes over.
@@ -172,7 +177,7 @@ fn cost_of(prospect: Prospect, tolerance: Contrast) -> Cost? {
 }
 
 fn Cost.plus(self, other: Cost) -> Cost {
-  proved require is_within(self, 1 << 50), is_within(other, 1 << 50)
+  proved require is_within(self, max_costed_length), is_within(other, max_costed_length)
 
   Cost {
     miss: @miss + other.miss,
@@ -182,7 +187,7 @@ fn Cost.plus(self, other: Cost) -> Cost {
 }
 
 fn Cost.minus(self, other: Cost) -> Cost {
-  proved require is_within(self, 1 << 50), is_within(other, 1 << 50)
+  proved require is_within(self, max_costed_length), is_within(other, max_costed_length)
 
   Cost {
     miss: @miss - other.miss,
@@ -275,7 +280,7 @@ spec fn miss_in(rows: [Row], column: Int, from: Int, to: Int, tolerance: Int) ->
 
 spec fn harshness_in(rows: [Row], column: Int, from: Int, to: Int) -> Int {
   decreases to - from
-  claim if from <= to { 0 <= result <= (1 << 56) * (to - from) }
+  claim if from <= to { 0 <= result <= max_damage * (to - from) }
 
   if from >= to { return 0 }
   (harshness_at(rows, from, column) else 0) + harshness_in(rows, column, from + 1, to)

@@ -68,8 +68,8 @@ test "a zone that could slide goes where the first difference has the earlier ch
 test "harshness is added exactly, even past 64 bits" {
   row: List<Prospect> = [
     Prospect { contrast: 9, harshness: 0 },
-    Prospect { contrast: 0, harshness: 1 << 56 },
-    Prospect { contrast: 0, harshness: (1 << 56) - 1 },
+    Prospect { contrast: 0, harshness: max_damage },
+    Prospect { contrast: 0, harshness: max_damage - 1 },
   ]
 
   expect best_zones(rows_of(List.filled(1000, row)), 3, 0, each(1, 300, 1000))

@@ -9,7 +9,7 @@ spec fn score(cost: Cost) -> Score {
 // Whether a cost is no more than this many millimeters could have.
 spec fn is_within(cost: Cost, length: Int) -> Bool {
   0 <= cost.miss <= 255 * length
-    and 0 <= cost.harshness <= (1 << 56) * length
+    and 0 <= cost.harshness <= max_damage * length
     and 0 <= cost.zones <= length
 }
 

@@ -1,7 +1,8 @@
 // Color corrections that a colorist might ask for, and the plan that each should get.
 
 import ../bands { contrast_of }
-import ../hair { Day, Lock, Nature, PastDay, Plan, Request, tip }
+import ../bounds { max_damage }
+import ../hair { Day, Lock, Nature, PastDay, Plan, Request }
 import ../product { Color, Formula, Product }
 import ../salon { brown, cut, honey, lock_after, look, on, overlap, visit }
 import ../samples { copper, gloss, lightener, medium, mild, shampoo, strong }
@@ -171,8 +172,10 @@ test "a lock with no hair has no zones" {
 
 test "a formula whose harshness adds up past 64 bits is just unsafe" {
   // The total is 2^64, which would wrap around to no harshness at all.
-  shelf: List<List<Product>> = [[lightener(700, tip)] + List.filled(255, lightener(0, tip))]
-  plan = lock_after([], damage_limit: tip).plan_for(day: 0, shelf: shelf)
+  shelf: List<List<Product>> = [
+    [lightener(700, max_damage)] + List.filled(255, lightener(0, max_damage)),
+  ]
+  plan = lock_after([], damage_limit: max_damage).plan_for(day: 0, shelf: shelf)
   expect zones_of(plan) == [(0, 300, :alone)]
   expect shortfalls_of(plan) == [(0, 300, :too_fragile, 94)]
 }

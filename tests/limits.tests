@@ -1,5 +1,6 @@
 // Strand tests that show a lock to be weaker or stronger than its limit said.
 
+import ../bounds { max_damage }
 import ../hair { Breakage, Entry, OutOfOrder }
 import ../product { Color }
 import ../salon { honey, lock_after, look, marks, new_limit, on, overlap, visit }
@@ -55,7 +56,7 @@ test "a new limit holds for hair that grows later" {
 
 test "a limit may be at either end of its range" {
   var lock = lock_after([])
-  expect lock.set_limit(1 << 56) is none and lock.limit() == 1 << 56
+  expect lock.set_limit(max_damage) is none and lock.limit() == max_damage
   expect lock.set_limit(0) is none
   expect lock.treat(on(gloss)) is none
   expect lock.treat(on(copper, 100)) == Breakage { day: 0, at: 100, lost: 200, damage: 40 }

@@ -244,12 +244,12 @@ static void test_bad_numbers_leave_it_alone(hair_AppointmentSlice steps) {
   hair_Product bad[] = {copper, copper, copper, copper, copper, copper, copper, copper};
   bad[0].strength = bad[1].harshness = bad[2].action.dye.fade = bad[3].action.dye.resistance = -1;
   bad[4].strength = bad[5].action.dye.fade = bad[6].action.dye.resistance = 1001;
-  bad[7].harshness = hair_tip + 1;
+  bad[7].harshness = max_damage + 1;
   hair_Appointment refused[] = {
     visit(90, bad[0], 0, 50), visit(90, bad[1], 0, 50), visit(90, bad[2], 0, 50), visit(90, bad[3], 0, 50),
     visit(90, bad[4], 0, 50), visit(90, bad[5], 0, 50), visit(90, bad[6], 0, 50), visit(90, bad[7], 0, 50),
     visit(90, copper, -1, 50), visit(90, copper, 51, 50), visit(90, copper, 0, hair_tip + 1),
-    look(-1), look(36526), cut(90, -1), cut(90, hair_tip + 1), new_limit(90, -1), new_limit(90, hair_tip + 1),
+    look(-1), look(36526), cut(90, -1), cut(90, hair_tip + 1), new_limit(90, -1), new_limit(90, max_damage + 1),
   };
 
   for (size_t i = 0; i < sizeof refused / sizeof *refused; i++) {

@@ -1,7 +1,10 @@
 // The lock, the products and the appointments that the C tests share. Each name means what it does
-// in samples.tests or salon.tests.
+// in the Stet tests.
 #pragma once
 #include "hair.h"
+
+// The largest harshness or damage limit that hair.h allows.
+static const int64_t max_damage = INT64_C(1) << 56;
 
 static const hair_Nature brown = {
   .eumelanin = 500, .pheomelanin = 400, .growth = 400, .damage_limit = 1000,

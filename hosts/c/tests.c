@@ -86,7 +86,7 @@ static void test_refusals(void) {
     look(36526),
     cut(30, -1),
     new_limit(30, -1),
-    new_limit(30, hair_tip + 1),
+    new_limit(30, max_damage + 1),
     {.day = 30, .service = {.kind = hair_Service_set_limit + 1}},
   };
   for (size_t i = 0; i < sizeof unbookable / sizeof *unbookable; i++) {
@@ -224,14 +224,14 @@ static void test_booked_limit(void) {
   hair_Appointment calendar[] = {
     visit(0, bleach(500), 60, hair_tip),
     new_limit(30, 399),
-    new_limit(60, hair_tip),
+    new_limit(60, max_damage),
   };
   hair_BreakageListOrOutOfOrder breaks = hair_Lock_follow(&lock, (hair_AppointmentSlice){calendar, 3});
   EXPECT(breaks.kind == hair_BreakageListOrOutOfOrder_ok && breaks.ok.size == 1);
   EXPECT(breaks.ok.data[0].day == 30 && breaks.ok.data[0].at == 72 && breaks.ok.data[0].lost == 40);
   hair_drop_BreakageList(&breaks.ok);
 
-  EXPECT(hair_Lock_limit(&lock) == hair_tip && hair_Lock_length(&lock) == 84);
+  EXPECT(hair_Lock_limit(&lock) == max_damage && hair_Lock_length(&lock) == 84);
   hair_drop_Lock(&lock);
 }
 
@@ -255,7 +255,7 @@ static bool is_planned(hair_Request request) {
 }
 
 static void test_request_ranges(void) {
-  hair_Product products[] = {lightener(1000, hair_tip), lightener(1001, 0)};
+  hair_Product products[] = {lightener(1000, max_damage), lightener(1001, 0)};
   hair_Formula shelf[] = {{{products, 1}}, {{products, 2}}};
   EXPECT(is_planned((hair_Request){.narrowest = 1}));
   EXPECT(is_planned((hair_Request){
@@ -281,9 +281,9 @@ enum {
 };
 
 static const int64_t largest[NUMBERS] = {
-  [EUMELANIN] = 1000, [PHEOMELANIN] = 1000, [GROWTH] = 10000, [LIMIT] = hair_tip, [LENGTH] = 10000,
-  [DAY] = 36525, [FADE] = 1000, [RESISTANCE] = 1000, [STRENGTH] = 1000, [HARSHNESS] = hair_tip,
-  [TO] = hair_tip, [CUT] = hair_tip, [TOLERANCE] = 255, [NEW_LIMIT] = hair_tip,
+  [EUMELANIN] = 1000, [PHEOMELANIN] = 1000, [GROWTH] = 10000, [LIMIT] = max_damage, [LENGTH] = 10000,
+  [DAY] = 36525, [FADE] = 1000, [RESISTANCE] = 1000, [STRENGTH] = 1000, [HARSHNESS] = max_damage,
+  [TO] = hair_tip, [CUT] = hair_tip, [TOLERANCE] = 255, [NEW_LIMIT] = max_damage,
 };
 
 // Takes a lock through each step, with this value for one number and 0 for the others.
