@@ -104,7 +104,7 @@ spec fn last_limit(calendar: [Appointment], had: Int) -> Int {
 }
 
 spec fn is_no_better(after: Lock, before: Lock) -> Bool {
-  added = after.today * after.nature.growth / 1000 - before.today * before.nature.growth / 1000
+  added = new_growth(before.today, after.today, before.nature.growth)
   added >= 0
     and after.segments.size <= before.segments.size + added
     and every at in added..after.segments.size {
@@ -144,39 +144,47 @@ spec fn outcome_of(lock: Lock, calendar: [Appointment]) -> Outcome {
   after_appointment(outcome_of(lock, calendar[..calendar.size - 1]), last, lock.nature.growth)
 }
 
-spec fn after_appointment(before: Outcome, appointment: Appointment, growth: Int) -> Outcome {
+spec fn after_appointment(before: Outcome, appointment: Appointment, rate: Int) -> Outcome {
   day = appointment.day
-  grown = day * growth / 1000
-  length = before.length + grown - before.today * growth / 1000
+  length = before.length + new_growth(before.today, day, rate)
   arrived = Outcome { ..before, today: day, length }
   match appointment.service {
     :look => arrived
     :cut(kept) => Outcome { ..arrived, length: min(length, kept) }
-    :set_limit(limit) => after_any_break(Outcome { ..arrived, limit }, grown)
+    :set_limit(limit) => after_any_break(Outcome { ..arrived, limit }, rate)
     :treat(Treatment { product, span }) => {
       record = Record {
         entry: Entry { day, product },
-        from: span.from - grown,
-        to: span.to - grown,
+        from: place_of(span.from, day, rate),
+        to: place_of(span.to, day, rate),
       }
 
-      after_any_break(Outcome { ..arrived, records: before.records + [record] }, grown)
+      after_any_break(Outcome { ..arrived, records: before.records + [record] }, rate)
     }
   }
 }
 
-spec fn after_any_break(before: Outcome, grown: Int) -> Outcome {
-  Outcome { today, length, limit, records, losses } = before
-  at = first_weak(records, grown, length, limit)
-  loss = Loss { day: today, at, lost: length - at, damage: total_harshness(records, at - grown) }
+spec fn after_any_break(before: Outcome, rate: Int) -> Outcome {
+  Outcome { today: day, length, limit, records, losses } = before
+  at = first_weak(records, day, rate, length, limit)
+  loss = Loss {
+    day,
+    at,
+    lost: length - at,
+    damage: total_harshness(records, place_of(at, day, rate)),
+  }
+
   Outcome { ..before, length: at, losses: losses + if at < length { [loss] } else { [] } }
 }
 
 // The position nearest the root whose damage is over the limit, or else `length`.
-spec fn first_weak(records: [Record], grown: Int, length: Int, limit: Int) -> Int {
+spec fn first_weak(records: [Record], day: Int, rate: Int, length: Int, limit: Int) -> Int {
   claim if length >= 0 { 0 <= result <= length }
-  claim every at in 0..result { total_harshness(records, at - grown) <= limit }
-  claim if result < length { total_harshness(records, result - grown) > limit }
+  claim every at in 0..result { total_harshness(records, place_of(at, day, rate)) <= limit }
+  claim if result < length {
+    total_harshness(records, place_of(result, day, rate)) > limit
+  }
 
-  range_list(0, length).find_where(at => total_harshness(records, at - grown) > limit) else length
+  range_list(0, length).find_where(at => total_harshness(records, place_of(at, day, rate)) > limit)
+    else length
 }

@@ -1,7 +1,7 @@
 // Grows locks of hair through months of coloring, washing and cutting. A lock is a row of segments
 // that are each a millimeter long, and every position counts millimeters from the root.
 
-part calendar, plan, proofs/plan
+part calendar, growth, plan, proofs/plan
 
 must only panic explicitly
 
@@ -85,18 +85,27 @@ pub type Lock {
   records: List<Record> = [],
 }
   claim every hair in @segments { hair.damage <= @nature.damage_limit }
-  claim every at, hair in @segments { hair.damage == total_harshness(@records, @place(at)) }
+  claim every at, hair in @segments {
+    hair.damage == total_harshness(@records, place_of(at, @today, @nature.growth))
+  }
   // Each segment is just what its history makes it.
   claim every at, hair in @segments {
-    is_result_of(hair, products_at(@records, @place(at)), @nature.eumelanin, @nature.pheomelanin)
+    is_result_of(
+      hair,
+      products_at(@records, place_of(at, @today, @nature.growth)),
+      @nature.eumelanin,
+      @nature.pheomelanin,
+    )
   }
   claim @tallies.size == @segments.size
-  claim every at in 0..@tallies.size { is_tally_of(@tallies[at], entries_at(@records, @place(at))) }
+  claim every at in 0..@tallies.size {
+    is_tally_of(@tallies[at], entries_at(@records, place_of(at, @today, @nature.growth)))
+  }
   // `stet prove` proves these two, but hair.h lists them as not proved. So each method says what
   // it does to the nature too.
   claim every method { grows_same_hair(@nature, old @nature) }
   claim every method except [set_limit, follow] { @nature.damage_limit == old @nature.damage_limit }
-  claim every record in @records { record.from >= @place(0) }
+  claim every record in @records { record.from >= place_of(0, @today, @nature.growth) }
 
 // Makes an untreated lock, on day 0.
 export fn Lock.new(nature: Nature, length: StartingLength) -> Lock {
@@ -192,7 +201,7 @@ export fn Lock.history(self, at: Int) -> List<Entry> {
 
 // Lets time pass until `day`. New hair appears at the root, and pushes the rest outward.
 export fn Lock.grow_until(edit self, day: Day) fails PastDay {
-  spec added = day * (old @nature.growth) / 1000 - old (@today * @nature.growth / 1000)
+  spec added = new_growth(old @today, day, old @nature.growth)
 
   claim @nature == old @nature
   claim fails == (day < old @today)
@@ -268,9 +277,10 @@ export fn Lock.treat(edit self, treatment: Treatment) -> Breakage? {
   }
 
   // The same, in the terms that a calendar's outcome uses.
-  claim @length() == first_weak(@records, @grown_by(@today), before.length(), @nature.damage_limit)
+  claim @length()
+    == first_weak(@records, @today, @nature.growth, before.length(), @nature.damage_limit)
   claim if result is some(broken) {
-    broken.damage == total_harshness(@records, @place(broken.at))
+    broken.damage == total_harshness(@records, place_of(broken.at, @today, @nature.growth))
   }
 
   record = Record {
@@ -288,7 +298,7 @@ export fn Lock.treat(edit self, treatment: Treatment) -> Breakage? {
   @records.push(record)
 
   prove every at in 0..before.length() {
-    total_harshness(@records, at - @today * @nature.growth / 1000)
+    total_harshness(@records, place_of(at, @today, @nature.growth))
       == damage_after(before, treatment, at)
   }
 
@@ -409,9 +419,9 @@ export fn Lock.set_limit(edit self, limit: Size) -> Breakage? {
   claim if limit >= before.limit() { result is none }
 
   // The break, in the terms that a calendar's outcome uses.
-  claim @length() == first_weak(@records, @grown_by(@today), before.length(), limit)
+  claim @length() == first_weak(@records, @today, @nature.growth, before.length(), limit)
   claim if result is some(broken) {
-    broken.damage == total_harshness(@records, @place(broken.at))
+    broken.damage == total_harshness(@records, place_of(broken.at, @today, @nature.growth))
   }
 
   breakage = @segments

@@ -185,7 +185,7 @@ spec fn is_harmless(outcome: Outcome, lock: Lock, request: Request) -> Bool {
     and outcome.limit == lock.nature.damage_limit
     and outcome.length == length_on(lock, request.day)
     and every at in 0..outcome.length {
-      damage = total_harshness(outcome.records, at - request.day * lock.nature.growth / 1000)
+      damage = total_harshness(outcome.records, place_of(at, request.day, lock.nature.growth))
       damage == damage_on(lock, request.day, at)
         or damage + request.reserve <= lock.nature.damage_limit
     }
@@ -200,7 +200,7 @@ spec fn falls_short_at(
 ) -> Bool {
   (every short in shortfalls { short.span.to <= outcome.length })
     and every at in 0..outcome.length {
-      past = products_at(outcome.records, at - request.day * nature.growth / 1000)
+      past = products_at(outcome.records, place_of(at, request.day, nature.growth))
       every hair: Segment {
         if is_result_of(hair, past, nature.eumelanin, nature.pheomelanin)
             and color_of(hair) returns color {
@@ -213,16 +213,3 @@ spec fn falls_short_at(
 
 // For claims outside this module.
 pub spec fn limit_of(lock: Lock) -> Int { lock.nature.damage_limit }
-
-// These three describe a lock as it will be on a later day, after growth alone.
-spec fn length_on(lock: Lock, day: Day) -> Int {
-  lock.segments.size + day * lock.nature.growth / 1000 - lock.today * lock.nature.growth / 1000
-}
-
-spec fn damage_on(lock: Lock, day: Day, at: Int) -> Int {
-  total_harshness(lock.records, at - day * lock.nature.growth / 1000)
-}
-
-spec fn past_on(lock: Lock, day: Day, at: Int) -> [Product] {
-  products_at(lock.records, at - day * lock.nature.growth / 1000)
-}

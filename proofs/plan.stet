@@ -11,18 +11,19 @@ proof fn visit_holds(lock: Lock, calendar: [Appointment], day: Day) {
   }
 
   spec outcome = outcome_of(lock, calendar)
-  spec grown = day * lock.nature.growth / 1000
+  spec rate = lock.nature.growth
 
   claim outcome.today == day
     and outcome.length == length_on(lock, day)
     and outcome.limit == lock.nature.damage_limit
     and outcome.losses.is_empty()
   claim every at in 0..length_on(lock, day) {
-    products_at(outcome.records, at - grown) == past_on(lock, day, at) + products_on(calendar, at)
+    products_at(outcome.records, place_of(at, day, rate))
+      == past_on(lock, day, at) + products_on(calendar, at)
   }
 
   claim every at in 0..length_on(lock, day) {
-    total_harshness(outcome.records, at - grown)
+    total_harshness(outcome.records, place_of(at, day, rate))
       == damage_on(lock, day, at) + harshness_of(products_on(calendar, at))
   }
 
@@ -34,7 +35,7 @@ proof fn visit_holds(lock: Lock, calendar: [Appointment], day: Day) {
   if not earlier.is_empty() { visit_holds(lock, earlier, day) }
 
   prove every at in 0..length_on(lock, day) {
-    total_harshness(outcome.records, at - grown)
+    total_harshness(outcome.records, place_of(at, day, rate))
       == damage_on(lock, day, at) + harshness_of(products_on(calendar, at))
   }
 }
