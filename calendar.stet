@@ -49,6 +49,8 @@ export fn Lock.follow(edit self, calendar: [Appointment]) -> List<Breakage> fail
     prove @today <= appointment.day
 
     @grow_until(appointment.day) catch _ { panic("the calendar was checked") }
+    proof strains_agree(self, appointment.service)
+
     match appointment.service {
       :treat(treatment) => if @treat(treatment) is some(broken) { breaks.push(broken) }
       :cut(length) => @cut(length)
@@ -115,21 +117,22 @@ spec fn is_no_better(after: Lock, before: Lock) -> Bool {
 }
 
 // What a calendar leaves. It needs no segments, since a Lock's claims work them out from `records`.
-spec data Outcome { today: Int, length: Int, limit: Int, records: List<Record>, losses: List<Loss> }
-
-spec data Loss { day: Int, at: Int, lost: Int, damage: Int }
+spec data Outcome {
+  today: Int,
+  length: Int,
+  limit: Int,
+  records: List<Record>,
+  // What caused each of its breaks, in order.
+  strains: List<Strain>,
+}
 
 spec fn has_outcome(lock: Lock, breaks: [Breakage], outcome: Outcome) -> Bool {
   lock.today == outcome.today
     and lock.segments.size == outcome.length
     and lock.nature.damage_limit == outcome.limit
     and lock.records == outcome.records
-    and breaks.map(each => Loss {
-      day: each.day,
-      at: each.at,
-      lost: each.lost,
-      damage: each.damage,
-    }) == outcome.losses
+    and breaks.size == outcome.strains.size
+    and every index, broken in breaks { is_breakage_for(broken, outcome.strains[index]) }
 }
 
 spec fn outcome_of(lock: Lock, calendar: [Appointment]) -> Outcome {
@@ -138,7 +141,7 @@ spec fn outcome_of(lock: Lock, calendar: [Appointment]) -> Outcome {
     length: lock.segments.size,
     limit: lock.nature.damage_limit,
     records: lock.records,
-    losses: [],
+    strains: [],
   }
 
   after_appointment(outcome_of(lock, calendar[..calendar.size - 1]), last, lock.nature.growth)
@@ -152,39 +155,32 @@ spec fn after_appointment(before: Outcome, appointment: Appointment, rate: Int) 
     :look => arrived
     :cut(kept) => Outcome { ..arrived, length: min(length, kept) }
     :set_limit(limit) => after_any_break(Outcome { ..arrived, limit }, rate)
-    :treat(Treatment { product, span }) => {
-      record = Record {
-        entry: Entry { day, product },
-        from: place_of(span.from, day, rate),
-        to: place_of(span.to, day, rate),
-      }
-
-      after_any_break(Outcome { ..arrived, records: before.records + [record] }, rate)
+    :treat(treatment) => {
+      records = before.records + [record_of(treatment, day, rate)]
+      after_any_break(Outcome { ..arrived, records }, rate)
     }
   }
 }
 
-spec fn after_any_break(before: Outcome, rate: Int) -> Outcome {
-  Outcome { today: day, length, limit, records, losses } = before
-  at = first_weak(records, day, rate, length, limit)
-  loss = Loss {
-    day,
-    at,
-    lost: length - at,
-    damage: total_harshness(records, place_of(at, day, rate)),
+spec fn record_of(treatment: Treatment, day: Day, rate: GrowthRate) -> Record {
+  Record {
+    entry: Entry { day, product: treatment.product },
+    from: place_of(treatment.span.from, day, rate),
+    to: place_of(treatment.span.to, day, rate),
   }
-
-  Outcome { ..before, length: at, losses: losses + if at < length { [loss] } else { [] } }
 }
 
-// The position nearest the root whose damage is over the limit, or else `length`.
-spec fn first_weak(records: [Record], day: Int, rate: Int, length: Int, limit: Int) -> Int {
-  claim if length >= 0 { 0 <= result <= length }
-  claim every at in 0..result { total_harshness(records, place_of(at, day, rate)) <= limit }
-  claim if result < length {
-    total_harshness(records, place_of(result, day, rate)) > limit
+spec fn after_any_break(before: Outcome, rate: Int) -> Outcome {
+  strain = strain_in(before.records, before.today, rate, before.length, before.limit)
+  length = length_left(strain)
+  if length < before.length {
+    Outcome { ..before, length, strains: before.strains + [strain] }
+  } else {
+    before
   }
+}
 
-  range_list(0, length).find_where(at => total_harshness(records, place_of(at, day, rate)) > limit)
-    else length
+spec fn strain_in(records: [Record], day: Int, rate: Int, length: Int, limit: Int) -> Strain {
+  damages = range_list(0, length).map(at => total_harshness(records, place_of(at, day, rate)))
+  Strain { day, damages, limit }
 }

@@ -1,7 +1,7 @@
 // Grows locks of hair through months of coloring, washing and cutting. A lock is a row of segments
 // that are each a millimeter long, and every position counts millimeters from the root.
 
-part calendar, growth, plan, proofs/plan
+part breakage, calendar, growth, plan, proofs/calendar, proofs/plan
 
 must only panic explicitly
 
@@ -52,18 +52,6 @@ pub data Treatment { product: Product, span: Span }
 
 // One line of a segment's history.
 pub data Entry { day: Day, product: Product }
-
-// The place where a lock broke.
-pub data Breakage {
-  day: Day,
-  // The segment that gave way, which was lost with all beyond it. So this is also the length that
-  // was left.
-  at: Size,
-  // The millimeters that fell off.
-  lost: Size,
-  // The damage that the segment had reached.
-  damage: Int,
-}
 
 // A lock can't go back to a day that has passed.
 pub data PastDay { today: Day }
@@ -244,6 +232,7 @@ export fn Lock.grow_until(edit self, day: Day) fails PastDay {
 export fn Lock.treat(edit self, treatment: Treatment) -> Breakage? {
   spec before = old self
   spec entry = Entry { day: before.today, product: treatment.product }
+  spec strain = strain_by_treatment(before, treatment)
 
   claim @today == before.today and @nature == before.nature
 
@@ -264,24 +253,7 @@ export fn Lock.treat(edit self, treatment: Treatment) -> Breakage? {
       and @segments[at].pheomelanin <= before.segments[at].pheomelanin
   }
 
-  // It breaks at a segment that's over the limit. The type's claim says that none nearer the root
-  // is.
-  claim if result is some(broken) {
-    broken.at == @length() < before.length()
-      and broken.lost == before.length() - @length()
-      and broken.day == @today
-      and broken.damage == damage_after(before, treatment, broken.at)
-      and broken.damage > @nature.damage_limit
-  } else {
-    @length() == before.length()
-  }
-
-  // The same, in the terms that a calendar's outcome uses.
-  claim @length()
-    == first_weak(@records, @today, @nature.growth, before.length(), @nature.damage_limit)
-  claim if result is some(broken) {
-    broken.damage == total_harshness(@records, place_of(broken.at, @today, @nature.growth))
-  }
+  claim is_breakage_for(result, strain) and @length() == length_left(strain)
 
   record = Record {
     entry: Entry { day: @today, product: treatment.product },
@@ -296,37 +268,7 @@ export fn Lock.treat(edit self, treatment: Treatment) -> Breakage? {
   apply(edit @segments, treatment)
   count_in(edit @tallies, record.entry, treatment.span)
   @records.push(record)
-
-  prove every at in 0..before.length() {
-    total_harshness(@records, place_of(at, @today, @nature.growth))
-      == damage_after(before, treatment, at)
-  }
-
   breakage
-}
-
-// No segment is over the limit beforehand, so only one that the treatment touches can break.
-fn Lock.find_breakage(self, treatment: Treatment) -> Breakage? {
-  claim every at in 0..(result?.at else @length()) {
-    damage_after(self, treatment, at) <= @nature.damage_limit
-  }
-
-  claim if result is some(broken) {
-    broken.at < @length()
-      and broken.lost == @length() - broken.at
-      and broken.day == @today
-      and broken.damage == damage_after(self, treatment, broken.at)
-      and broken.damage > @nature.damage_limit
-  }
-
-  for at in treatment.span.from..min(treatment.span.to, @length()) {
-    damage = @segments[at].damage + treatment.product.harshness
-    if damage > @nature.damage_limit {
-      return Breakage { day: @today, at, lost: @length() - at, damage }
-    }
-  }
-
-  none
 }
 
 fn apply(edit segments: [Segment], treatment: Treatment) {
@@ -395,6 +337,7 @@ export fn Lock.cut(edit self, length: Size) {
 // once. Then this returns where, and the lock now ends there.
 export fn Lock.set_limit(edit self, limit: Size) -> Breakage? {
   spec before = old self
+  spec strain = strain_by_limit(before, limit)
 
   claim @limit() == limit and @nature == Nature { ..before.nature, damage_limit: limit }
 
@@ -403,26 +346,10 @@ export fn Lock.set_limit(edit self, limit: Size) -> Breakage? {
   claim @length() <= before.length() and @segments == before.segments[..@length()]
   claim every at in 0..@length() { @history(at) == before.history(at) }
 
-  // It breaks at a segment that's over the limit. The type's claim says that none nearer the root
-  // is.
-  claim if result is some(broken) {
-    broken.at == @length() < before.length()
-      and broken.lost == before.length() - @length()
-      and broken.day == @today
-      and broken.damage == before.segments[broken.at].damage
-      and broken.damage > limit
-  } else {
-    @length() == before.length()
-  }
+  claim is_breakage_for(result, strain) and @length() == length_left(strain)
 
   // Nobody loses hair on learning that it's as strong as we thought, or stronger.
   claim if limit >= before.limit() { result is none }
-
-  // The break, in the terms that a calendar's outcome uses.
-  claim @length() == first_weak(@records, @today, @nature.growth, before.length(), limit)
-  claim if result is some(broken) {
-    broken.damage == total_harshness(@records, place_of(broken.at, @today, @nature.growth))
-  }
 
   breakage = @segments
     .find_where(hair => hair.damage > limit)

@@ -181,7 +181,7 @@ spec fn products_on(calendar: [Appointment], at: Int) -> [Product] {
 // Whether nothing broke, the limit is as it was, and each millimeter either has its old damage or
 // is clear of the reserve.
 spec fn is_harmless(outcome: Outcome, lock: Lock, request: Request) -> Bool {
-  outcome.losses.is_empty()
+  outcome.strains.is_empty()
     and outcome.limit == lock.nature.damage_limit
     and outcome.length == length_on(lock, request.day)
     and every at in 0..outcome.length {

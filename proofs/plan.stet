@@ -16,7 +16,7 @@ proof fn visit_holds(lock: Lock, calendar: [Appointment], day: Day) {
   claim outcome.today == day
     and outcome.length == length_on(lock, day)
     and outcome.limit == lock.nature.damage_limit
-    and outcome.losses.is_empty()
+    and outcome.strains.is_empty()
   claim every at in 0..length_on(lock, day) {
     products_at(outcome.records, place_of(at, day, rate))
       == past_on(lock, day, at) + products_on(calendar, at)
