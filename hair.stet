@@ -12,11 +12,12 @@ import ./product { Color, Formula, Permille, Product }
 import ./prospect {
   Row, harshness_at, harshness_of, is_safe_harshness, leaves_contrast, products_in, rows_for,
 }
+import ./records { Record, entries_at, products_at, total_harshness }
 import ./segment { Segment, has_received, untreated }
 import ./shade { color_of }
 import ./shortfalls { Shortfall, are_shortfalls, contrast_left, find_shortfalls }
 import ./span { Span }
-import ./tally { Tally, has_counted }
+import ./tally { Tally, count_in, cut_tallies, fresh_tallies, grow_tallies, samples_of }
 import ./zones {
   Zone, are_best, best_zones, column_at, column_of, covers, every_choice_is_safe,
   zone_has_its_column,
@@ -56,11 +57,6 @@ pub data Entry { day: Day, product: Product }
 // A lock can't go back to a day that has passed.
 pub data PastDay { today: Day }
 
-// A treatment that was given, and the places that it covered, from `from` up to `to`. A segment's
-// place is its position on day 0, which is negative if it was still under the scalp. Growth changes
-// a segment's position but never its place, and no place is used twice.
-type Record { entry: Entry, from: Int, to: Int }
-
 pub type Lock {
   nature: Nature,
   today: Day,
@@ -69,7 +65,7 @@ pub type Lock {
   // One for each segment. They're kept apart so that C doesn't see them, a wash doesn't read them
   // and growth doesn't move them.
   tallies: Deque<Tally>,
-  // Each treatment is stored once, and not in every segment that it touched.
+  // Every treatment that it has had, oldest first.
   records: List<Record> = [],
 }
   claim every hair in @segments { hair.damage <= @nature.damage_limit }
@@ -102,12 +98,7 @@ export fn Lock.new(nature: Nature, length: StartingLength) -> Lock {
   claim every each in result.segments { is_untreated(each, nature) }
   claim every at in 0..length { result.history(at).is_empty() }
 
-  Lock {
-    nature,
-    today: 0,
-    segments: fresh_hair(nature, length),
-    tallies: Deque.of(List.filled(length, Tally {})),
-  }
+  Lock { nature, today: 0, segments: fresh_hair(nature, length), tallies: fresh_tallies(length) }
 }
 
 // Returns the day that the lock has reached.
@@ -163,13 +154,13 @@ export fn Lock.bands(self, tolerance: Contrast) -> List<Band> {
     result.is_empty()
   }
 
-  // Colors take a third as long in a pass of their own.
-  colors = @colors()
-  find_bands(List.filled_by(colors.size, at => sample_of(colors[at], @tallies[at])), tolerance)
-}
+  // The tallies have the same counts. The proof takes five times as long without this step.
+  prove every at in 0..@length() {
+    @tallies[at].lightenings == shown[at].lightenings and @tallies[at].layers == shown[at].layers
+  }
 
-fn sample_of(color: Color, tally: Tally) -> Sample {
-  Sample { color, lightenings: tally.lightenings, layers: tally.layers }
+  // Colors take a third as long in a pass of their own.
+  find_bands(samples_of(@colors(), @tallies), tolerance)
 }
 
 // Returns every treatment that has touched the segment `at` millimeters from the root, oldest
@@ -216,15 +207,7 @@ export fn Lock.grow_until(edit self, day: Day) fails PastDay {
 
   roots = fresh_hair(@nature, @grown_by(day) - @grown_by(@today))
   @segments.replace_range(0, 0, roots)
-  for count in 0..roots.size {
-    invariant @tallies.size == count + old @tallies.size
-    invariant every at in 0..@tallies.size {
-      @tallies[at] == if at < count { Tally {} } else { (old @tallies)[at - count] }
-    }
-
-    @tallies.push_front(Tally {})
-  }
-
+  grow_tallies(edit @tallies, roots.size)
   @today = day
 }
 
@@ -293,36 +276,6 @@ fn apply(edit segments: [Segment], treatment: Treatment) {
   }
 }
 
-fn count_in(edit tallies: Deque<Tally>, entry: Entry, span: Span) {
-  proved require every at in 0..tallies.size {
-    tallies[at].lightenings < max_count and tallies[at].layers < max_count
-  }
-
-  claim tallies.size == old tallies.size
-  claim every at in 0..tallies.size {
-    if span.from <= at < span.to {
-      has_counted(tallies[at], (old tallies)[at], entry)
-    } else {
-      tallies[at] == (old tallies)[at]
-    }
-  }
-
-  // Most treatments are washes, which change no tally.
-  if entry.product.action is :wash { return }
-
-  for at in span.from..min(span.to, tallies.size) {
-    invariant every each in 0..tallies.size {
-      if span.from <= each < at {
-        has_counted(tallies[each], (old tallies)[each], entry)
-      } else {
-        tallies[each] == (old tallies)[each]
-      }
-    }
-
-    tallies[at].add(entry)
-  }
-}
-
 // Cuts the lock to `length` millimeters. One that's already that short is left alone.
 export fn Lock.cut(edit self, length: Size) {
   claim @segments == (old @segments)[..min(length, old @length())]
@@ -330,7 +283,7 @@ export fn Lock.cut(edit self, length: Size) {
   claim @today == old @today and @nature == old @nature
 
   @segments.truncate(length)
-  while @tallies.size > length { @tallies.pop_back() }
+  cut_tallies(edit @tallies, length)
 }
 
 // Gives the lock a new damage limit today. If some hair is already over it, the lock breaks at
@@ -366,10 +319,6 @@ fn Lock.grown_by(self, day: Day) -> Size { day * @nature.growth / 1000 }
 
 fn Lock.place(self, at: Size) -> Int { at - @grown_by(@today) }
 
-fn entries_at(records: [Record], place: Int) -> List<Entry> {
-  records.filter(record => record.from <= place < record.to).map(record => record.entry)
-}
-
 fn fresh_hair(nature: Nature, length: Size) -> List<Segment> {
   List.filled(length, untreated(nature.eumelanin, nature.pheomelanin))
 }
@@ -393,16 +342,4 @@ spec fn touches(treatment: Treatment, at: Int) -> Bool {
 spec fn damage_after(lock: Lock, treatment: Treatment, at: Int) -> Int {
   (lock.segment(at)?.damage else 0)
     + if touches(treatment, at) { treatment.product.harshness } else { 0 }
-}
-
-spec fn products_at(records: [Record], place: Int) -> [Product] {
-  records.filter(record => record.from <= place < record.to).map(record => record.entry.product)
-}
-
-spec fn total_harshness(records: [Record], place: Int) -> Int {
-  claim if every record in records { place < record.from } { result == 0 }
-
-  last = records.last() else return 0
-  earlier = total_harshness(records[..records.size - 1], place)
-  if last.from <= place < last.to { earlier + last.entry.product.harshness } else { earlier }
 }
