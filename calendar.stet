@@ -105,17 +105,6 @@ spec fn last_limit(calendar: [Appointment], had: Int) -> Int {
   }
 }
 
-spec fn is_no_better(after: Lock, before: Lock) -> Bool {
-  added = new_growth(before.today, after.today, before.nature.growth)
-  added >= 0
-    and after.segments.size <= before.segments.size + added
-    and every at in added..after.segments.size {
-      after.segments[at].damage >= before.segments[at - added].damage
-        and after.segments[at].eumelanin <= before.segments[at - added].eumelanin
-        and after.segments[at].pheomelanin <= before.segments[at - added].pheomelanin
-    }
-}
-
 // What a calendar leaves. It needs no segments, since a Lock's claims work them out from `records`.
 spec data Outcome {
   today: Int,

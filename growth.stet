@@ -15,6 +15,30 @@ spec fn new_growth(from: Int, to: Int, rate: Int) -> Int {
 // on day 0, which is negative if it was still under the scalp.
 spec fn place_of(at: Int, day: Int, rate: Int) -> Int { at - total_growth(day, rate) }
 
+// Whether the new growth is untreated and has no history, and the older hair has just moved
+// outward with its own.
+spec fn has_only_grown(after: Lock, before: Lock) -> Bool {
+  added = new_growth(before.today, after.today, before.nature.growth)
+  added >= 0
+    and after.length() == before.length() + added
+    and (every at in 0..added { is_untreated(after.segments[at], after.nature) })
+    and (every at in 0..added { after.history(at).is_empty() })
+    and after.segments[added..] == before.segments
+    and every at in 0..before.length() { after.history(added + at) == before.history(at) }
+}
+
+spec fn is_untreated(hair: Segment, nature: Nature) -> Bool {
+  hair.eumelanin == nature.eumelanin * 1000
+    and hair.pheomelanin == nature.pheomelanin * 1000
+    and hair.deposits.is_empty()
+    and hair.applications == 0
+    and hair.damage == 0
+}
+
+spec fn grows_same_hair(a: Nature, b: Nature) -> Bool {
+  a.eumelanin == b.eumelanin and a.pheomelanin == b.pheomelanin and a.growth == b.growth
+}
+
 // These three describe a lock as it will be on a later day, after growth alone.
 spec fn length_on(lock: Lock, day: Day) -> Int {
   lock.segments.size + new_growth(lock.today, day, lock.nature.growth)

@@ -1,7 +1,10 @@
 // Grows locks of hair through months of coloring, washing and cutting. A lock is a row of segments
 // that are each a millimeter long, and every position counts millimeters from the root.
+//
+// The calls are here, but for `follow` and `forecast` in calendar.stet and `plan` in plan.stet. The
+// words that their claims use are defined in growth.stet, treatment.stet and breakage.stet.
 
-part breakage, calendar, growth, plan, proofs/calendar, proofs/plan
+part breakage, calendar, growth, plan, treatment, proofs/calendar, proofs/plan
 
 must only panic explicitly
 
@@ -48,8 +51,6 @@ pub data Nature {
 
 // A span that ends here reaches the tip of any lock.
 export const tip = max_position
-
-pub data Treatment { product: Product, span: Span }
 
 // One line of a segment's history.
 pub data Entry { day: Day, product: Product }
@@ -180,27 +181,12 @@ export fn Lock.history(self, at: Int) -> List<Entry> {
 
 // Lets time pass until `day`. New hair appears at the root, and pushes the rest outward.
 export fn Lock.grow_until(edit self, day: Day) fails PastDay {
-  spec added = new_growth(old @today, day, old @nature.growth)
-
   claim @nature == old @nature
   claim fails == (day < old @today)
   claim if fails PastDay { today } { today == @today }
   claim if fails { identical(self, old self) }
   claim if succeeds {
-    @today == day and @day() == day and @length() == old @length() + added
-  }
-
-  claim if succeeds {
-    every at in 0..added { is_untreated(@segments[at], @nature) }
-  }
-
-  claim if succeeds { @segments[added..] == old @segments }
-  claim if succeeds {
-    every at in 0..added { @history(at).is_empty() }
-  }
-
-  claim if succeeds {
-    every at in 0..old @length() { @history(added + at) == (old self).history(at) }
+    @today == day and @day() == day and has_only_grown(self, old self)
   }
 
   if day < @today { fail PastDay { today: @today } }
@@ -214,29 +200,14 @@ export fn Lock.grow_until(edit self, day: Day) fails PastDay {
 // Gives a treatment today. If that breaks the lock, it returns where, and the lock now ends there.
 export fn Lock.treat(edit self, treatment: Treatment) -> Breakage? {
   spec before = old self
-  spec entry = Entry { day: before.today, product: treatment.product }
   spec strain = strain_by_treatment(before, treatment)
 
   claim @today == before.today and @nature == before.nature
-
-  // It changes only what it touches.
-  claim every at in 0..@length() {
-    if touches(treatment, at) {
-      @history(at) == before.history(at) + [entry]
-        and has_received(@segments[at], before.segments[at], treatment.product)
-    } else {
-      @history(at) == before.history(at) and @segments[at] == before.segments[at]
-    }
-  }
+  claim has_had_treatment(self, before, treatment)
+  claim is_breakage_for(result, strain) and @length() == length_left(strain)
 
   // Damage never heals, and pigment never comes back.
-  claim every at in 0..@length() {
-    @segments[at].damage == damage_after(before, treatment, at)
-      and @segments[at].eumelanin <= before.segments[at].eumelanin
-      and @segments[at].pheomelanin <= before.segments[at].pheomelanin
-  }
-
-  claim is_breakage_for(result, strain) and @length() == length_left(strain)
+  claim is_no_better(self, before)
 
   record = Record {
     entry: Entry { day: @today, product: treatment.product },
@@ -252,28 +223,6 @@ export fn Lock.treat(edit self, treatment: Treatment) -> Breakage? {
   count_in(edit @tallies, record.entry, treatment.span)
   @records.push(record)
   breakage
-}
-
-fn apply(edit segments: [Segment], treatment: Treatment) {
-  proved require every at, hair in segments {
-    not touches(treatment, at) or hair.damage + treatment.product.harshness <= max_damage
-  }
-
-  proved require every hair in segments { hair.applications < max_count }
-
-  claim every at, hair in segments {
-    if touches(treatment, at) {
-      has_received(hair, (old segments)[at], treatment.product)
-        and hair.eumelanin <= (old segments)[at].eumelanin
-        and hair.pheomelanin <= (old segments)[at].pheomelanin
-    } else {
-      hair == (old segments)[at]
-    }
-  }
-
-  for at in treatment.span.from..min(treatment.span.to, segments.size) {
-    segments[at].receive(treatment.product)
-  }
 }
 
 // Cuts the lock to `length` millimeters. One that's already that short is left alone.
@@ -321,25 +270,4 @@ fn Lock.place(self, at: Size) -> Int { at - @grown_by(@today) }
 
 fn fresh_hair(nature: Nature, length: Size) -> List<Segment> {
   List.filled(length, untreated(nature.eumelanin, nature.pheomelanin))
-}
-
-spec fn grows_same_hair(a: Nature, b: Nature) -> Bool {
-  a.eumelanin == b.eumelanin and a.pheomelanin == b.pheomelanin and a.growth == b.growth
-}
-
-spec fn is_untreated(hair: Segment, nature: Nature) -> Bool {
-  hair.eumelanin == nature.eumelanin * 1000
-    and hair.pheomelanin == nature.pheomelanin * 1000
-    and hair.deposits.is_empty()
-    and hair.applications == 0
-    and hair.damage == 0
-}
-
-spec fn touches(treatment: Treatment, at: Int) -> Bool {
-  treatment.span.from <= at < treatment.span.to
-}
-
-spec fn damage_after(lock: Lock, treatment: Treatment, at: Int) -> Int {
-  (lock.segment(at)?.damage else 0)
-    + if touches(treatment, at) { treatment.product.harshness } else { 0 }
 }
