@@ -264,9 +264,17 @@ export fn Lock.set_limit(edit self, limit: Size) -> Breakage? {
 }
 
 // Counts whole millimeters from day 0, so that short waits lose no growth to rounding.
-fn Lock.grown_by(self, day: Day) -> Size { day * @nature.growth / 1000 }
+fn Lock.grown_by(self, day: Day) -> Size {
+  claim result == total_growth(day, @nature.growth)
 
-fn Lock.place(self, at: Size) -> Int { at - @grown_by(@today) }
+  day * @nature.growth / 1000
+}
+
+fn Lock.place(self, at: Size) -> Int {
+  claim result == place_of(at, @today, @nature.growth)
+
+  at - @grown_by(@today)
+}
 
 fn fresh_hair(nature: Nature, length: Size) -> List<Segment> {
   List.filled(length, untreated(nature.eumelanin, nature.pheomelanin))
