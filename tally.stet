@@ -21,8 +21,9 @@ pub data Tally {
 
 pub fn fresh_tallies(length: Size) -> Deque<Tally> { Deque.of(List.filled(length, Tally {})) }
 
-// Adds a blank tally at the root for each millimeter of new growth.
-pub fn grow_tallies(edit tallies: Deque<Tally>, added: Size) {
+// Adds a blank tally at the root for each millimeter of new growth. As a call, it makes growing a
+// little slower.
+pub inline fn grow_tallies(edit tallies: Deque<Tally>, added: Size) {
   for count in 0..added {
     invariant tallies.size == count + old tallies.size
     invariant every at in 0..tallies.size {
