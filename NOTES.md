@@ -24,13 +24,11 @@
 What 10 and 11 say of memory and of numbers out of range is for calls with no `hair_Heap`.
 
 ## Other rules
-- A lock breaks straight after the treatment or the new limit, and the broken segment is lost with
-  all beyond it. A higher limit later on the same day is too late.
 - A lock lives for up to 36,525 days, starts at up to 10 m and grows up to 10 mm a day. The spec
   gives no limits, and these keep a mistaken number from filling the caller's memory.
 - Growth appears a whole millimeter at a time. The rest waits under the scalp, where no treatment
   reaches it.
-- A span includes its `from` and not its `to`. A span or a cut may go past the tip.
+- A span or a cut may go past the tip.
 - Appointments on the same day happen in the order given, and a calendar carries on after a break.
 - A forecast's colors and bands are those after its last appointment. Each break's position is from
   the root on the day of that break.

@@ -1,23 +1,50 @@
 # Hair That Remembers
 
-A library for C programs that grows locks of hair through months of coloring, washing and cutting.
-Each millimeter remembers what was put on it, so a band that's hidden under dark dye comes back at
-the next lightening, if that lifts the dye. It returns the color along a lock, and forecasts where a
-calendar of treatments would leave bands or break the hair. It can also plan a color correction.
+This is a library for C programs that shows a colorist what a treatment will do to hair that has a
+past. It grows locks of hair through months of coloring, washing and cutting, and each millimeter
+remembers what was put on it. So a stripe that's hidden under dark dye comes back at the next
+lightening, if that lifts the dye.
+
+Its main job is to forecast a calendar of treatments. It returns the color along the lock, and says
+where overlapping applications would leave bands or break the hair. It can also plan a color
+correction. It's written in Stet, whose compiler proves most of its rules, as "What's proved" explains.
+
+## The words it uses
+
+- A **lock** is a row of **segments** that are each a millimeter long. It grows at the root, and every
+  position counts millimeters from there.
+- A **product** is a **dye**, which adds color, a **lightener** such as bleach, which strips color, or
+  a **wash**, which fades dye.
+- A **treatment** puts one product on one **span** of the lock. A span includes its `from` and not its
+  `to`, and one that ends at `hair_tip` reaches the tip of any lock.
+- A **calendar** is a list of **appointments**. Each has a day, and is a treatment, a cut, a new limit
+  or a **look**, which just lets the hair grow until then.
+- Products add **damage**, and a lock has a **limit** on how much any segment can take.
+- The **contrast** between two colors is their largest difference in red, green or blue, out of 255.
+  Your **tolerance** is the most contrast that doesn't show.
+- A **band** is a stretch of hair that stands out because applications overlapped on it. "Bands" gives
+  the exact rule.
 
 ## Try it
+
+You need `stet` and a C compiler. In this folder, these commands build the library into out/, and
+then build and run the studio, which is a small program that calls it.
 
     stet release hair.stet --lib c -o out
     cc -O2 -iquote out hosts/c/studio.c out/hair_rt.c out/libhair.a -pthread -o out/studio
     out/studio out/swatches.svg
 
-That prints a report on two invented clients, and draws their swatches with the root on the left. A
-blue bar marks a band, and a red line marks hair that broke off. Ada's ends with a correction. If
-the studio can't write all of its report or its swatches, it says so on standard error and exits 1.
+The studio prints a report on two invented clients. Ada has years of dark dye that would leave her
+striped if she went blond, so she gets a plan for a correction. Bea has a violet that fades, and a
+retouch that overlaps.
+
+It also draws their swatches in out/swatches.svg, with the root on the left. A blue bar marks a band,
+and a red line marks hair that broke off. If the studio can't write all of its report or its
+swatches, it says so on standard error and exits 1.
 
 ## Call it
 
-Compile this in place of studio.c. It prints `a band from 12 to 20 mm`.
+This program forecasts an all-over bleach, and a retouch of the roots a month later.
 
 ```c
 #include <stdio.h>
@@ -48,6 +75,14 @@ int main(void) {
 }
 ```
 
+Once you've built the library as above, save the program as out/forecast.c, and run these commands.
+It prints `a band from 12 to 20 mm`, which is the hair that was bleached twice.
+
+    cc -O2 -iquote out out/forecast.c out/hair_rt.c out/libhair.a -pthread -o out/forecast
+    out/forecast
+
+These are all of the library's calls.
+
 | `hair_Lock_…` | What it does |
 |-|-|
 | `new` | Makes an untreated lock, on day 0 |
@@ -62,7 +97,148 @@ int main(void) {
 
 out/hair.h describes every field and its range. Positions are millimeters from the root, growth is
 micrometers a day, and shares are thousandths. Free each result that holds a list with its
-`hair_drop_…` function. A lock that's being changed belongs to one thread.
+`hair_drop_…` function. A lock that's being changed belongs to one thread. A number that's out of
+range aborts the process, unless you do as "When a call stops" says.
+
+## The chemistry
+
+The chemistry is invented, and is no guide to treating real hair.
+
+- A **dye** fills its `strength` of the room that's left for that dye, so coats build up.
+- A **wash** takes out `strength` times each dye's own `fade`.
+- A **lightener** strips its `strength` of the brown pigment, half that share of the red pigment,
+  and `strength` times what each dye's `resistance` lets through.
+- Every product adds its `harshness` to the damage of the hair that it touches.
+- Pigments and dyes filter the light together, so differences hardly show in dark hair.
+
+## Breaks and limits
+
+A lock breaks straight after a treatment that leaves some hair's damage over the limit. It breaks at
+the first such segment from the root, which is lost with all of the hair beyond it.
+
+If a strand test shows that the hair is weaker or stronger than you thought, call
+`hair_Lock_set_limit(&lock, 400)`, or book the new limit as an appointment of its own:
+`{.day = 30, .service = {.kind = hair_Service_set_limit, .set_limit = 400}}`. From then on,
+treatments, forecasts and plans go by it, for the whole lock and for hair that grows later. It isn't
+a treatment, so it goes in no history, counts toward no band and takes no time.
+
+**If some hair is already over the new limit, the lock breaks at once,** at the place nearest the
+root. `set_limit` returns that break, and a calendar lists it with the others. A higher limit doesn't
+bring the hair back, so forecast a lower one before you set it.
+
+## Bands
+
+Two numbers come from each millimeter's history. Washes don't matter to them, and a product counts
+even at no strength.
+
+- Its **lightenings** are the lighteners that it has had.
+- Its **layers** are the dyes and lighteners that it has had, leaving out toners. A dye is a **toner**
+  there if the last dye or lightener before it was a lightener on the same day.
+
+A **line** shows where the contrast between neighboring segments is more than your tolerance. A
+tolerance of about 10 works well. The line's **cause** is the side with more lightenings or, if those
+are level, the side with more layers. If both are level, it marks nothing.
+
+The cause is a **band** if it has at least two layers and the other side has at least one. The other
+side is never a band on account of that line. A band runs from its line to the next one, to an end of
+the lock or to where either number changes, whichever comes first.
+
+**"No bands" doesn't mean that the color is even.** These aren't marked, however much they stand out:
+
+- A stripe with untreated hair on both sides, even if it was bleached twice.
+- A patch with soft edges, where no single millimeter's step is more than the tolerance.
+- A strip that a retouch missed. After an all-over lightening, the hair beside it may be marked.
+- A line between level counts, even at a real bleach overlap. **Products are counted and not
+  weighed,** so one weak lightener on the hair around an overlap levels the counts, and takes its
+  mark away. A second coat marks the hair around it instead, so the side that's marked needn't be the
+  paler one. Following a plan can lead there too.
+
+**A band doesn't always mean a careless retouch.** Any all-over dye or lightener on a later visit can
+make a band of the old lengths, with the regrowth line as its edge. It gives the old lengths a second
+layer, and the regrowth its first. So a gloss over grown-out bleach can mark everything from that
+line to the tip, even though it softens the line.
+
+## Planning a correction
+
+A plan says what to put where, to come nearest a target color without breaking the hair. You give it
+a **shelf** of formulas to choose from. A **formula** is a list of products that go on in order.
+
+In this program, which you build like the first, a retouch missed a strip. It prints
+`formula 1 from 18 to 26 mm`, and then `24 to 26 mm will be 61 off`, since the strip is narrower than
+the brush.
+
+```c
+#include <stdio.h>
+#include "hair.h"
+
+int main(void) {
+  hair_Nature brown = {.eumelanin = 500, .pheomelanin = 400, .growth = 400, .damage_limit = 1000};
+  hair_Product mild = {.action = {.kind = hair_Action_lighten}, .strength = 300, .harshness = 100};
+  hair_Product strong = {.action = {.kind = hair_Action_lighten}, .strength = 700, .harshness = 250};
+  hair_Lock lock;
+  hair_Lock_new(&brown, 300, &lock);
+  hair_Lock_treat(&lock, &(hair_Treatment){strong, {0, hair_tip}});
+  hair_Lock_grow_until(&lock, 60);
+  hair_Lock_treat(&lock, &(hair_Treatment){strong, {0, 18}});
+
+  hair_Formula shelf[] = {{.products = {&mild, 1}}, {.products = {&strong, 1}}};
+  hair_Request request = {
+    .day = 60, .target = {170, 127, 82}, .tolerance = 10, .shelf = {shelf, 2}, .narrowest = 8, .reserve = 100,
+  };
+  hair_PlanOrPastDay plan = hair_Lock_plan(&lock, &request);
+  if (plan.kind == hair_PlanOrPastDay_ok) {
+    for (size_t i = 0; i < plan.ok.zones.size; i++) {
+      hair_Zone zone = plan.ok.zones.data[i];
+      if (zone.choice.kind == hair_Choice_alone) continue;
+      printf("formula %d from %d to %d mm\n", (int)zone.choice.formula, (int)zone.span.from, (int)zone.span.to);
+    }
+    for (size_t i = 0; i < plan.ok.shortfalls.size; i++) {
+      hair_Shortfall off = plan.ok.shortfalls.data[i];
+      printf("%d to %d mm will be %d off\n", (int)off.span.from, (int)off.span.to, (int)off.contrast);
+    }
+    // To forecast or follow it, pass (hair_AppointmentSlice){plan.ok.calendar.data, plan.ok.calendar.size}.
+    hair_drop_Plan(&plan.ok);
+  } else {
+    printf("it's already day %d\n", (int)plan.failed.today);
+  }
+  hair_drop_Lock(&lock);
+}
+```
+
+A plan is for the lock as it will be on the request's `day`, after growth alone. If you treat, wash
+or cut the lock before then, or change its limit, plan again.
+
+**Zones** cover the lock from root to tip. Each gets one formula from the shelf or is left alone, and
+neighbors differ. None is under `narrowest`, except that a shorter lock is one zone. A zone's choice
+has to be **safe** on every millimeter of it: that hair's damage, the formula's total harshness and
+the `reserve` add up to no more than the lock's limit. A formula with no harshness is always safe,
+and so is leaving hair alone.
+
+A millimeter's **miss** is how far its contrast with the target exceeds the tolerance, and with none
+it **matches**. Of the plans that are allowed, you get the one with:
+
+1. The least miss, added over every millimeter.
+2. Then the least harshness, added over every millimeter.
+3. Then the fewest zones.
+4. Then the earlier choice at the first millimeter from the root where they differ. Leaving alone
+   comes first, and then the shelf in order.
+
+**A plan will spend all of the hair's strength for any gain, and the `reserve` is the only guard
+against that.** Harshness only settles ties. So with no reserve, a plan may take the whole lock to its
+limit to bring a contrast of 94 down to 93, and any harshness after that breaks it at the root. Set the
+reserve to the damage that the hair should still be able to take afterward.
+
+A plan's **calendar** has an appointment for each product of each zone, root first, or just looks on
+the day if nothing is treated. Its **shortfalls** are the hair that won't match, each with its greatest
+contrast with the target, and the first of these reasons that fits:
+
+- `too_narrow`: a safe choice would have matched that millimeter.
+- `too_fragile`: an unsafe formula would have, had the hair held.
+- `no_formula`: nothing would have.
+
+**Zones that each match can still show a line between them.** They may lie on opposite sides of the
+target, up to twice the tolerance apart. So forecast the plan's calendar, and look at its colors as
+well as its bands.
 
 ## When a call stops
 
@@ -117,141 +293,25 @@ bool remake(hair_Lock *lock, const hair_Nature *nature, int64_t length, hair_App
 }
 ```
 
-## The chemistry
+## Time and memory
 
-It's invented, and is no guide to treating real hair.
+A treatment takes time in proportion to the hair that it touches and the dyes in that hair. Three
+years of daily washes take about 4 ms for an ordinary lock. The longest lock, of 375 m, takes about
+15 s for a century of monthly washes and retouches. Each step of growth takes time in proportion to
+the whole lock, so growing that one a day at a time takes about 20 s. It holds about 800 MB with 50
+different dyes along all of its length. A new limit looks at the whole lock too, which takes about
+1 ms for that one.
 
-- A **dye** fills its `strength` of the room that's left for that dye, so coats build up.
-- A **wash** takes out `strength` times each dye's own `fade`.
-- A **lightener** strips its `strength` of the brown pigment, half that share of the red pigment,
-  and `strength` times what each dye's `resistance` lets through.
-- Every product adds its `harshness` to the damage of the hair that it touches.
-- Pigments and dyes filter the light together, so differences hardly show in dark hair.
-
-## Revising the limit
-
-If a strand test shows that the hair is weaker or stronger than you thought, call
-`hair_Lock_set_limit(&lock, 400)`, or book the new limit as an appointment of its own:
-`{.day = 30, .service = {.kind = hair_Service_set_limit, .set_limit = 400}}`. From then on,
-treatments, forecasts and plans go by it, for the whole lock and for hair that grows later. It isn't
-a treatment, so it goes in no history, counts toward no band and takes no time.
-
-**If some hair is already over the new limit, the lock breaks at once,** at the place nearest the
-root. `set_limit` returns that break, and a calendar lists it with the others. A higher limit doesn't
-bring the hair back, so forecast a lower one before you set it.
-
-## Bands
-
-Two numbers come from each millimeter's history. Washes don't matter to them, and a product counts
-even at no strength.
-
-- Its **lightenings** are the lighteners that it has had.
-- Its **layers** are the dyes and lighteners that it has had, leaving out toners. A dye is a **toner**
-  there if the last dye or lightener before it was a lightener on the same day.
-
-A **line** shows where neighboring segments differ by more than your tolerance, out of 255, in red,
-green or blue. About 10 works well. Its **cause** is the side with more lightenings or, if those are
-level, the side with more layers. If both are level, it marks nothing.
-
-The cause is a **band** if it has at least two layers and the other side has at least one. The other
-side is never a band on account of that line. A band runs from its line to the next one, to an end of
-the lock or to where either number changes, whichever comes first.
-
-**"No bands" doesn't mean that the color is even.** These aren't marked, however much they stand out:
-
-- A stripe with untreated hair on both sides, even if it was bleached twice.
-- A patch with soft edges, where no single millimeter's step is more than the tolerance.
-- A strip that a retouch missed. After an all-over lightening, the hair beside it may be marked.
-- A line between level counts, even at a real bleach overlap. **Products are counted and not
-  weighed,** so one weak lightener on the hair around an overlap levels the counts, and takes its
-  mark away. A second coat marks the hair around it instead, so the side that's marked needn't be the
-  paler one. Following a plan can lead there too.
-
-**A band doesn't always mean a careless retouch.** Any all-over dye or lightener on a later visit can
-make a band of the old lengths, with the regrowth line as its edge. It gives the old lengths a second
-layer, and the regrowth its first. So a gloss over grown-out bleach can mark everything from that
-line to the tip, even though it softens the line.
-
-## Planning a correction
-
-This lock's retouch missed a strip. The program prints `formula 1 from 18 to 26 mm`, and then
-`24 to 26 mm will be 61 off`, since the strip is narrower than the brush.
-
-```c
-#include <stdio.h>
-#include "hair.h"
-
-int main(void) {
-  hair_Nature brown = {.eumelanin = 500, .pheomelanin = 400, .growth = 400, .damage_limit = 1000};
-  hair_Product mild = {.action = {.kind = hair_Action_lighten}, .strength = 300, .harshness = 100};
-  hair_Product strong = {.action = {.kind = hair_Action_lighten}, .strength = 700, .harshness = 250};
-  hair_Lock lock;
-  hair_Lock_new(&brown, 300, &lock);
-  hair_Lock_treat(&lock, &(hair_Treatment){strong, {0, hair_tip}});
-  hair_Lock_grow_until(&lock, 60);
-  hair_Lock_treat(&lock, &(hair_Treatment){strong, {0, 18}});
-
-  hair_Formula shelf[] = {{.products = {&mild, 1}}, {.products = {&strong, 1}}};
-  hair_Request request = {
-    .day = 60, .target = {170, 127, 82}, .tolerance = 10, .shelf = {shelf, 2}, .narrowest = 8, .reserve = 100,
-  };
-  hair_PlanOrPastDay plan = hair_Lock_plan(&lock, &request);
-  if (plan.kind == hair_PlanOrPastDay_ok) {
-    for (size_t i = 0; i < plan.ok.zones.size; i++) {
-      hair_Zone zone = plan.ok.zones.data[i];
-      if (zone.choice.kind == hair_Choice_alone) continue;
-      printf("formula %d from %d to %d mm\n", (int)zone.choice.formula, (int)zone.span.from, (int)zone.span.to);
-    }
-    for (size_t i = 0; i < plan.ok.shortfalls.size; i++) {
-      hair_Shortfall off = plan.ok.shortfalls.data[i];
-      printf("%d to %d mm will be %d off\n", (int)off.span.from, (int)off.span.to, (int)off.contrast);
-    }
-    // To forecast or follow it, pass (hair_AppointmentSlice){plan.ok.calendar.data, plan.ok.calendar.size}.
-    hair_drop_Plan(&plan.ok);
-  } else {
-    printf("it's already day %d\n", (int)plan.failed.today);
-  }
-  hair_drop_Lock(&lock);
-}
-```
-
-A plan is for the lock as it will be on the request's `day`, after growth alone. If you treat, wash
-or cut the lock before then, or change its limit, plan again. A **formula** is a list of products that
-go on in order.
-
-**Zones** cover the lock from root to tip. Each gets one formula from the shelf or is left alone, and
-neighbors differ. None is under `narrowest`, except that a shorter lock is one zone. A zone's choice
-has to be **safe** on every millimeter of it: that hair's damage, the formula's total harshness and
-the `reserve` add up to no more than the lock's limit. A formula with no harshness is always safe,
-and so is leaving hair alone.
-
-A millimeter's **miss** is how far its contrast with the target exceeds the tolerance, and with none
-it **matches**. Of the plans that are allowed, you get the one with:
-
-1. The least miss, added over every millimeter.
-2. Then the least harshness, added over every millimeter.
-3. Then the fewest zones.
-4. Then the earlier choice at the first millimeter from the root where they differ. Leaving alone
-   comes first, and then the shelf in order.
-
-**A plan will spend all of the hair's strength for any gain, and the `reserve` is the only guard
-against that.** Harshness only settles ties. So with no reserve, a plan may take the whole lock to its
-limit to bring a contrast of 94 down to 93, and any harshness after that breaks it at the root. Set the
-reserve to the damage that the hair should still be able to take afterward.
-
-A plan's **calendar** has an appointment for each product of each zone, root first, or just looks on
-the day if nothing is treated. Its **shortfalls** are the hair that won't match, each with its greatest
-contrast with the target, and the first of these reasons that fits:
-
-- `too_narrow`: a safe choice would have matched that millimeter.
-- `too_fragile`: an unsafe formula would have, had the hair held.
-- `no_formula`: nothing would have.
-
-**Zones that each match can still show a line between them.** They may lie on opposite sides of the
-target, up to twice the tolerance apart. So forecast the plan's calendar, and look at its colors as
-well as its bands.
+A plan takes time in proportion to the lock's length and the shelf's size, whatever the narrowest
+width. It also takes longer the more dyes there are in the hair. Trying the formulas costs the most,
+and neighbors that are alike share one trial. With 50 formulas of three products, a 10 m lock with no
+two neighbors alike takes about 0.5 s if it has 50 dyes, and about 8 s if it has 1,000. At 375 m with
+50 dyes, it takes about 18 s, and 1 GB on top of the lock.
 
 ## What's proved
+
+The compiler proves these rules, and won't release the library otherwise. The end of this section
+says where the proofs stop.
 
 **Treating, growing and cutting**
 
@@ -314,6 +374,8 @@ A function added later would be covered only if it's a method of `Lock`.
 
 ## What's only tested
 
+These are tried on examples or on generated inputs, and aren't proved.
+
 - The color that a segment's pigment and dyes give, and that working it out never panics. It's
   compared with a second formula that has the same invented constants, and with examples of up to a
   thousand dyes.
@@ -333,14 +395,29 @@ with every possible plan on short locks.
 
 The ranges of what C passes in are checked on every call.
 
-A treatment takes time in proportion to the hair that it touches and the dyes in that hair. Three
-years of daily washes take about 4 ms for an ordinary lock. The longest lock, of 375 m, takes about
-15 s for a century of monthly washes and retouches. Each step of growth takes time in proportion to
-the whole lock, so growing that one a day at a time takes about 20 s. It holds about 800 MB with 50
-different dyes along all of its length. A new limit looks at the whole lock too, which takes about
-1 ms for that one.
+## Working on it
 
-A plan takes time in proportion to the lock's length and the shelf's size, whatever the narrowest
-width. Trying the formulas costs the most, and neighbors that are alike share one trial. With 50
-formulas of three products, a 10 m lock with 50 dyes and no two neighbors alike takes about 0.5 s.
-The same at 375 m takes about 18 s, and 1 GB on top of the lock.
+The first of these commands proves the rules. The second runs the Stet tests, and then test/hosts.sh,
+which runs the C programs. Together they take about a minute.
+
+    stet prove --thorough
+    stet test --thorough --scripts
+
+The scripts need Linux, since they use `/dev/full` and `stdbuf`, and a C compiler with the address and
+undefined-behavior sanitizers. Elsewhere, leave out `--scripts`.
+
+SPEC.md is the brief, and NOTES.md has the rules that must always hold, with a few finer points.
+
+| To find | Look in |
+|-|-|
+| The calls | hair.stet, calendar.stet and plan.stet |
+| The rules for growing, treating and breaking | growth.stet, treatment.stet and breakage.stet |
+| The chemistry, and the color that it gives | product.stet, segment.stet and shade.stet |
+| How the past is kept, and what it has to add up to | records.stet, tally.stet and history.stet |
+| The rule for bands | bands.stet |
+| How a plan is found | prospect.stet, zones.stet and shortfalls.stet |
+| Rules that take several calls to state, and the longer proofs | proved.stet and proofs/ |
+| The products and helpers that the tests share | samples.tests, salon.tests and hosts/c/samples.h |
+
+A spec function is kept apart from the code that it checks, however alike they look, and so is the
+plain model in tests/model.tests. Otherwise one slip would change both.
