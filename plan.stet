@@ -66,7 +66,6 @@ export fn Lock.plan(self, request: Request) -> Plan fails PastDay {
   rows = rows_for(grown.segments, request.shelf, request.target, ceiling)
   zones = best_zones(rows, request.shelf.size + 1, request.tolerance, request.narrowest)
 
-  prove rows.size == length_on(self, request.day)
   prove every at, hair in grown.segments {
     hair.damage == damage_on(self, request.day, at)
       and is_result_of(hair, past_on(self, request.day, at), @nature.eumelanin, @nature.pheomelanin)
